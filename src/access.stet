@@ -1,13 +1,17 @@
 // Who is calling, and which rows they may reach. A statement takes each table from one of these
 // functions, and the library adds the team's condition, so a handler can't forget it.
 
+import error
 import keys
 import sql
 import uuid { Uuid }
 import server/auth
-import server/http { Staff }
+import server/db { Tx }
+import server/http { SignedIn, Staff }
+import server/owned
 import server/row_ids
 import server/tables
+import server/verbs
 
 // ## Callers
 
@@ -17,12 +21,40 @@ pub type Role = member | admin
 // The admin sets up teams and their members. The library calls that role staff.
 pub type Admin = Staff<Text>
 
+data TokenOwner is sql.Row { id: Uuid }
+
+// The admin's token is a setting. A member's is stored, as its hash.
 pub fn sign_in(request: http.SignInRequest, admin_token: keys.Key) -> auth.SignIn<Text> {
   proof = auth.verify_key("ADMIN_TOKEN", request.bearer(), admin_token) catch e {
     return auth.key_unavailable(e)
   }
 
-  auth.by_proof_lookup(proof, _ => :found("admin", Int(Role.admin)))
+  if proof is not none {
+    return auth.by_proof_lookup(proof, _ => :found("admin", Int(Role.admin)))
+  }
+
+  auth.by_hash(request.bearer(), hash => {
+    owner = Members.whole().find_by_token<TokenOwner>("token_hash", hash) else return :unknown
+    :found("{owner.id}", Int(Role.member))
+  })
+}
+
+// One of a team's finance staff or leads. The fields are private, so a handler can reach only what
+// the functions below give it.
+pub check Member { team: owned.TenantOf<Teams>, person: auth.Owner }
+
+pub Member is verbs.Caller<Text> {
+  checks = ["member"]
+
+  // In a change, `admit_in` locks the team, so that each team's writes take turns.
+  fn admit(take by: SignedIn<Text>, _given: (), edit tx: Tx) -> Member {
+    if by.role != Int(Role.member) { fail error.forbidden("the admin isn't in any team") }
+
+    person = by.owner()
+    team_id = error.found(tx.one<Text>("select team_id from {Members.rows_naming(person)}"))
+    (team, _) = Members.admit_in(edit tx, person, team_id)
+    Member { team, person }
+  }
 }
 
 // ## Tables
@@ -45,3 +77,39 @@ pub Teams is row_ids.Table {
 pub fn all_teams(admin: Admin) -> sql.Writable<Teams, sql.Everyone> {
   Teams.whole().for_staff(admin)
 }
+
+pub fn team(member: Member) -> sql.Rows<Teams> { Teams.readable(member.team) }
+
+pub type Members {}
+
+Members is tables.OfTenant {
+  Tenant = Teams
+  name = "member"
+  tenant_column = "team_id"
+}
+
+Members is tables.Admits { member_column = "id" }
+
+pub Members is row_ids.Table {
+  Key = Uuid
+  fn column() -> row_ids.Column { Members.whole().ids_in("id") }
+}
+
+pub fn all_members(admin: Admin) -> sql.Writable<Members, sql.Everyone> {
+  Members.whole().for_staff(admin)
+}
+
+pub type Objectives {}
+
+Objectives is tables.OfTenant {
+  Tenant = Teams
+  name = "objective"
+  tenant_column = "team_id"
+}
+
+pub Objectives is row_ids.Table {
+  Key = Uuid
+  fn column() -> row_ids.Column { Objectives.whole().ids_in("id") }
+}
+
+pub fn objectives(member: Member) -> sql.Writable<Objectives> { Objectives.writable(member.team) }

@@ -16,5 +16,27 @@ pub Migrations is db.Schema {
       "create_team",
       "create table team (id uuid primary key default gen_random_uuid(), name text not null unique)",
     ),
+    db.step(
+      "create_member",
+      """
+        create table member (
+          id uuid primary key default gen_random_uuid(),
+          team_id uuid not null references team,
+          name text not null,
+          token_hash bytea unique,
+          unique (team_id, id))
+        """,
+    ),
+    db.step(
+      "create_objective",
+      """
+        create table objective (
+          id uuid primary key default gen_random_uuid(),
+          team_id uuid not null references team,
+          name text not null,
+          unique (team_id, id),
+          unique (team_id, name))
+        """,
+    ),
   ]
 }

@@ -23,3 +23,20 @@ pub fn with_token(name: Str, token: Str) -> TestClient {
 pub fn admin() -> TestClient { with_token("admin", admin_token) }
 
 pub fn named(name: Str) -> Text { json.object().put("name", name).finish() }
+
+pub fn new_team(name: Str) -> Text { admin().post("/teams", named(name)).text_at("id") }
+
+pub data Person { id: Text, client: TestClient }
+
+pub fn new_member(team_id: Str, name: Str) -> Person {
+  id = admin().post("/teams/{team_id}/members", named(name)).text_at("id")
+  token = admin().post("/members/{id}/token", "").text_at("token")
+  Person { id, client: with_token(name, token) }
+}
+
+// Returns the only member of a new team.
+pub fn new_lead(name: Str) -> TestClient { new_member(new_team("{name}'s team"), name).client }
+
+pub fn new_objective(lead: TestClient, name: Str) -> Text {
+  lead.post("/objectives", named(name)).text_at("id")
+}

@@ -1,6 +1,6 @@
 import keys
 import server/scenarios { anonymous }
-import ./scenes { admin, named, with_server }
+import ./scenes { Person, new_member, new_team, admin, named, new_lead, with_server }
 
 with scenarios
 with Keys, keys.KeyChecks = scenes.test_keys()
@@ -13,5 +13,54 @@ test "the admin adds teams, each with a name of its own" {
     for name in ["", " ", "Growth ", "a\0b", "x".repeat(101)] {
       expect admin().post("/teams", named(name)).status() == 400
     }
+  })
+}
+
+test "the admin lists teams and their members" {
+  with_server(() => {
+    (platform, growth) = (new_team("Platform"), new_team("Growth"))
+    ann = new_member(growth, "ann")
+    _ = new_member(platform, "bo")
+    expect admin().get("/teams").text_at("items.0.id") == growth
+    expect admin().get("/teams/{growth}/members").json_at("items")
+      == "[\{\"id\":\"{ann.id}\",\"name\":\"ann\"}]"
+    expect admin().get("/teams/{ann.id}/members").status() == 404
+    expect admin().post("/teams/{ann.id}/members", named("cy")).status() == 404
+  })
+}
+
+test "a member is in one team, and the admin is in none" {
+  with_server(() => {
+    (ann, bo) = (new_lead("ann"), new_lead("bo"))
+    expect ann.get("/team").text_at("name") == "ann's team"
+    expect bo.get("/team").text_at("name") == "bo's team"
+    expect admin().get("/team").status() == 403
+    expect anonymous().get("/team").status() == 401
+  })
+}
+
+test "a member can't use the admin's routes" {
+  with_server(() => {
+    team = new_team("Growth")
+    Person { id, client: ann } = new_member(team, "ann")
+    expect ann.get("/teams").status() == 403
+    expect ann.post("/teams", named("Mine")).status() == 403
+    expect ann.get("/teams/{team}/members").status() == 403
+    expect ann.post("/teams/{team}/members", named("bo")).status() == 403
+    expect ann.post("/members/{id}/token", "").status() == 403
+    expect ann.delete("/members/{id}").status() == 403
+  })
+}
+
+test "a token stops working when it's replaced, or its member is removed" {
+  with_server(() => {
+    team = new_team("Growth")
+    (ann, bo) = (new_member(team, "ann"), new_member(team, "bo"))
+    expect admin().post("/members/{ann.id}/token", "").status() == 201
+    expect ann.client.get("/team").status() == 401
+
+    expect bo.client.get("/team").status() == 200
+    expect admin().delete("/members/{bo.id}").status() == 204
+    expect bo.client.get("/team").status() == 401
   })
 }

@@ -1,0 +1,36 @@
+// These find each route by themselves, including any that's added later.
+import keys
+import server/access_test { Customer }
+import server/scenarios
+import server/two_worlds
+import ./scenes { admin, named, new_lead, new_member, new_objective, new_team, with_server }
+
+with scenarios
+with Keys, keys.KeyChecks = scenes.test_keys()
+
+fn set_up_team(name: Str) -> Customer {
+  team_id = new_team(name)
+  (lead, leaver) = (new_member(team_id, name).client, new_member(team_id, "{name} the leaver"))
+  for goal in ["launch", "hiring"] { _ = new_objective(lead, "{name} {goal}") }
+  _ = lead.get("/objectives?after={lead.get("/objectives?limit=1").text_at("next")}")
+
+  Customer {
+    people: [lead],
+    staff: [admin()],
+    staff_only: ["/teams/*", "/members/*"],
+    leavers: [(leaver.client, admin().new_request("DELETE", "/members/{leaver.id}", ""))],
+  }
+}
+
+test "each route keeps teams apart" {
+  set_time_limit(5m)
+  access_test.run(with_server, set_up_team)
+}
+
+test "a team can't tell that another has added an objective" {
+  set_time_limit(5m)
+  two_worlds.run(with_server, worlds => {
+    (ann, bo) = (new_lead("ann"), new_lead("bo"))
+    _ = worlds.secretly(owner: ann, outsiders: [bo], () => ann.post("/objectives", named("Merger")))
+  })
+}

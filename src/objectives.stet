@@ -1,0 +1,33 @@
+// What a team spends its budget on.
+import error
+import json { Json }
+import sql { Row }
+import server/db { Page, Tx }
+import server/http { Created }
+import server/row_ids { Id }
+import server/verbs { Verbs }
+import ./access { Member, Objectives }
+import ./name { Name }
+import ./paging { Paging }
+
+pub fn add_routes(edit router: http.Router<Text>) {
+  router.change("POST /objectives", add_objective)
+  router.query("GET /objectives", list_objectives)
+}
+
+data NewObjective is Json { name: Name }
+pub data Objective is Json, Row { id: Id<Objectives>, name: Text }
+
+fn add_objective(member: Member, edit tx: Tx, new: NewObjective) -> Created<Objective> {
+  Created(
+    tx.execute_one<Objective>("""
+      insert into {access.objectives(member)} (name) values ({new.name})
+      on conflict (team_id, name) do nothing returning *
+      """)
+      else fail error.conflict("your team has an objective with that name", code: "name_taken")
+  )
+}
+
+fn list_objectives(member: Member, edit tx: Tx, paging: Paging) -> Page<Objective> {
+  tx.page<Objective>(access.objectives(member), "name", paging.page())
+}
