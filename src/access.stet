@@ -113,3 +113,28 @@ pub Objectives is row_ids.Table {
 }
 
 pub fn objectives(member: Member) -> sql.Writable<Objectives> { Objectives.writable(member.team) }
+
+pub type Events {}
+
+Events is tables.OfTenant {
+  Tenant = Teams
+  name = "event"
+  tenant_column = "team_id"
+}
+
+pub Events is row_ids.Table {
+  Key = Uuid
+  fn column() -> row_ids.Column { Events.whole().ids_in("id") }
+}
+
+pub fn events(member: Member) -> sql.Writable<Events> { Events.writable(member.team) }
+
+pub type Shares {}
+
+Shares is tables.OfTenant {
+  Tenant = Teams
+  name = "share"
+  tenant_column = "team_id"
+}
+
+pub fn shares(member: Member) -> sql.Writable<Shares> { Shares.writable(member.team) }

@@ -3,7 +3,7 @@ import keys
 import server/access_test { Customer }
 import server/scenarios
 import server/two_worlds
-import ./scenes { admin, named, new_lead, new_member, new_objective, new_team, with_server }
+import ./scenes { admin, named, new_lead, new_member, new_objective, new_team, spend, with_server }
 
 with scenarios
 with Keys, keys.KeyChecks = scenes.test_keys()
@@ -11,7 +11,8 @@ with Keys, keys.KeyChecks = scenes.test_keys()
 fn set_up_team(name: Str) -> Customer {
   team_id = new_team(name)
   (lead, leaver) = (new_member(team_id, name).client, new_member(team_id, "{name} the leaver"))
-  for goal in ["launch", "hiring"] { _ = new_objective(lead, "{name} {goal}") }
+  goals = ["launch", "hiring"].map(goal => new_objective(lead, "{name} {goal}"))
+  for cents in [101, 250] { _ = spend(lead, cents, goals, "{name} travel") }
   _ = lead.get("/objectives?after={lead.get("/objectives?limit=1").text_at("next")}")
 
   Customer {
@@ -27,10 +28,15 @@ test "each route keeps teams apart" {
   access_test.run(with_server, set_up_team)
 }
 
-test "a team can't tell that another has added an objective" {
+test "a team can't tell that another has spent on a new objective" {
   set_time_limit(5m)
   two_worlds.run(with_server, worlds => {
     (ann, bo) = (new_lead("ann"), new_lead("bo"))
-    _ = worlds.secretly(owner: ann, outsiders: [bo], () => ann.post("/objectives", named("Merger")))
+    (anns_goal, bos_goal) = (new_objective(ann, "Launch"), new_objective(bo, "Hiring"))
+    _ = worlds.secretly(owner: ann, outsiders: [bo], () => {
+      spend(ann, 501, [new_objective(ann, "Merger"), anns_goal], "lawyers")
+    })
+
+    _ = spend(bo, 100, [bos_goal])
   })
 }

@@ -1,5 +1,6 @@
 // The tables, and the rules that the database keeps about them.
 import server/db
+import server/db_rules
 import server/idempotency_sql
 
 pub type Migrations {}
@@ -36,6 +37,37 @@ pub Migrations is db.Schema {
           name text not null,
           unique (team_id, id),
           unique (team_id, name))
+        """,
+    ),
+    db.step(
+      "create_event_and_share",
+      """
+        create table event (
+          id uuid primary key default gen_random_uuid(),
+          team_id uuid not null references team,
+          number bigint not null,
+          date date not null,
+          category text not null,
+          amount_cents bigint not null,
+          unique (team_id, id),
+          unique (team_id, number));
+        create table share (
+          team_id uuid not null references team,
+          event_id uuid not null,
+          position int not null,
+          objective_id uuid not null,
+          cents bigint not null,
+          primary key (team_id, event_id, objective_id),
+          foreign key (team_id, event_id) references event (team_id, id),
+          foreign key (team_id, objective_id) references objective (team_id, id))
+        """,
+    ),
+    // The sum of no shares is null, so this also refuses an event that has none.
+    db_rules.always(
+      "shares_add_up",
+      "event",
+      """
+        amount_cents = (select sum(cents) from share where team_id = event.team_id and event_id = event.id)
         """,
     ),
   ]

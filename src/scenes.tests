@@ -1,8 +1,9 @@
 // Helpers for tests that run the real server beside an empty database, on a simulated network.
 import json
 import keys { FakeKeys }
+import sql
 import server/db { Schema }
-import server/scenarios { TestClient, as_user }
+import server/scenarios { Reply, TestClient, as_user }
 import server/test_db
 import ./database
 import ./main
@@ -39,4 +40,45 @@ pub fn new_lead(name: Str) -> TestClient { new_member(new_team("{name}'s team"),
 
 pub fn new_objective(lead: TestClient, name: Str) -> Text {
   lead.post("/objectives", named(name)).text_at("id")
+}
+
+pub data Part is json.Json { objective_id: Text, weight: Int? = none }
+
+pub fn spend_in_parts(
+  lead: TestClient,
+  cents: Int,
+  parts: [Part],
+  category: Str = "travel",
+  date: Str = "2027-02-01",
+) -> Reply {
+  body = json.object().put("amount_cents", cents).put("category", category).put("date", date)
+  lead.post("/events", body.put("shares", parts).finish())
+}
+
+// Records an event that's split evenly.
+pub fn spend(
+  lead: TestClient,
+  cents: Int,
+  objective_ids: [Text],
+  category: Str = "travel",
+  date: Str = "2027-02-01",
+) -> Reply {
+  spend_in_parts(lead, cents, objective_ids.map(id => Part { objective_id: id }), category, date)
+}
+
+// Returns the number at `path` in each item of a list in the reply.
+pub fn ints_in(reply: Reply, list: Str, path: Str) -> List<Int> {
+  List.filled_by(reply.int_at("{list}.size"), at => reply.int_at("{list}.{at}.{path}"))
+}
+
+// Sends a statement straight to the scene's database, as a faulty route or an operator might.
+pub fn breaks_rule(rule: Str, statement: Sql) -> Bool {
+  with db.Pool = db.new_pool(), db.Db = test_db.of_scene() {
+    db.transaction(tx => tx.execute(db.unchecked(statement))) catch e {
+      expect e.cause is :rejected and e.operator_message().contains(rule)
+      return true
+    }
+  }
+
+  false
 }
