@@ -3,7 +3,9 @@ import keys
 import server/access_test { Customer }
 import server/scenarios
 import server/two_worlds
-import ./scenes { admin, named, new_lead, new_member, new_objective, new_team, spend, with_server }
+import ./scenes {
+  admin, named, new_lead, new_member, new_objective, new_team, search_path, spend, with_server,
+}
 
 with scenarios
 with Keys, keys.KeyChecks = scenes.test_keys()
@@ -13,7 +15,11 @@ fn set_up_team(name: Str) -> Customer {
   (lead, leaver) = (new_member(team_id, name).client, new_member(team_id, "{name} the leaver"))
   goals = ["launch", "hiring"].map(goal => new_objective(lead, "{name} {goal}"))
   for cents in [101, 250] { _ = spend(lead, cents, goals, "{name} travel") }
-  _ = lead.get("/objectives?after={lead.get("/objectives?limit=1").text_at("next")}")
+  for list in ["/objectives", "/events"] {
+    _ = lead.get("{list}?after={lead.get("{list}?limit=1").text_at("next")}")
+  }
+
+  _ = lead.get(search_path("objective.id = '{goals[0]}'", "objective.name"))
 
   Customer {
     people: [lead],
@@ -38,5 +44,11 @@ test "a team can't tell that another has spent on a new objective" {
     })
 
     _ = spend(bo, 100, [bos_goal])
+    worlds.also_get([
+      search_path("objective.name = 'Merger'"),
+      search_path("not objective.name = 'Merger'", "-objective.name"),
+      search_path("objective.id = '{anns_goal}'", "objective.id"),
+      search_path("objective.any(name starts_with 'm' or ^amount_cents = 501)"),
+    ])
   })
 }

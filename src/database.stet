@@ -70,5 +70,14 @@ pub Migrations is db.Schema {
         amount_cents = (select sum(cents) from share where team_id = event.team_id and event_id = event.id)
         """,
     ),
+    db.step(
+      "index_searches",
+      """
+        create index event_by_date on event (team_id, date, number);
+        create index event_by_category on event (team_id, category, number);
+        create index event_by_amount on event (team_id, amount_cents, number);
+        create index share_by_objective on share (team_id, objective_id, event_id)
+        """,
+    ),
   ]
 }

@@ -12,12 +12,14 @@ import ./access { Role }
 import ./database
 import ./events
 import ./objectives
+import ./search
 import ./teams
 
 fn add_routes(edit router: http.Router<Text>) {
   teams.add_routes(edit router)
   objectives.add_routes(edit router)
   events.add_routes(edit router)
+  search.add_routes(edit router)
   router.health("/healthz", () => true)
 }
 

@@ -82,3 +82,19 @@ pub fn breaks_rule(rule: Str, statement: Sql) -> Bool {
 
   false
 }
+
+pub fn search_path(filter: Str, sort: Str = "") -> Text {
+  "/events?filter={filter.percent_encode()}&sort={sort.percent_encode()}"
+}
+
+// Follows `next` to the last page, and returns the events' numbers. It also checks each total.
+pub fn numbers_at(lead: TestClient, path: Str, limit: Int = 200) -> List<Int> {
+  var numbers = List<Int>(), after = ""
+  loop {
+    page = lead.get("{path}{if path.contains("?") { "&" } else { "?" }}limit={limit}&after={after}")
+    expect page.status() == 200
+    expect page.int_at("total_cents") == ints_in(page, "items", "amount_cents").sum()
+    numbers.append(ints_in(page, "items", "number"))
+    after = json.parse(page.body).at("next").opt_text() else return numbers
+  }
+}

@@ -1,0 +1,86 @@
+// Filtering, sorting and paging through a team's events.
+import filters
+import json { Json }
+import server/db { Tx }
+import server/db_query { column }
+import server/http
+import server/verbs { Verbs }
+import ./access { Member }
+import ./events { Event, EventRow }
+import ./paging { Paging, max_page_size }
+
+pub fn add_routes(edit router: http.Router<Text>) { router.query("GET /events", list_events) }
+
+// A filter and a sort order, as a caller wrote them. Either may be blank.
+pub data Search is http.Query { filter: Text = "", sort: Text = "" }
+
+const newest_first: Str = "-date,-number"
+
+// Fails with 400 if the filter or the sort order isn't valid.
+pub fn Search.query(self, member: Member) -> db_query.Query {
+  filter = if @filter.is_blank() { filters.everything() } else { filters.parse(@filter) }
+  sort = filters.parse_sort(if @sort.is_blank() { newest_first } else { @sort })
+  db_query.build("events", filter, sort, name => table_for(member, name))
+}
+
+// What a filter or a sort order can reach. Each table has only the team's own rows, so none needs a
+// rule as well.
+fn table_for(member: Member, name: Str) -> db_query.Table {
+  from constants
+
+  match name {
+    "events" => db_query.table(
+      access.events(member).read_only(),
+      fields: [
+        column("id", :uuid),
+        column("number", :int),
+        column("date", :date),
+        column("category", :text),
+        column("amount_cents", :int),
+      ],
+      rule: filters.everything(),
+      key: ["number"],
+      relations: [
+        db_query.relation("objective", "id", "shares", "event_id")
+          .then("objective_id", "objectives", "id"),
+      ],
+    )
+    "shares" => db_query.table(
+      access.shares(member).read_only(),
+      fields: [column("event_id", :uuid), column("objective_id", :uuid)],
+      rule: filters.everything(),
+      key: ["event_id", "objective_id"],
+    )
+    "objectives" => db_query.table(
+      access.objectives(member).read_only(),
+      fields: [column("id", :uuid), column("name", :text)],
+      rule: filters.everything(),
+    )
+    else => panic("a relation names one of the tables above")
+  }
+}
+
+pub type EventPage { items: List<Event>, total_cents: Int, next: Text? }
+  // The total under a page is the sum of the amounts on it.
+  claim @total_cents == @items.sum(event => event.amount_cents)
+
+pub EventPage is Json
+
+fn EventPage.new(take items: List<Event>, take next: Text?) -> EventPage {
+  require items.size <= max_page_size
+  claim result.items == old items
+
+  // A client that reads JSON's numbers as floats still gets the exact total.
+  claim result.total_cents.abs() < 1 << 53
+
+  EventPage { total_cents: items.sum(event => event.amount_cents), items, next }
+}
+
+pub fn read_page(edit tx: Tx, member: Member, query: db_query.Query, paging: Paging) -> EventPage {
+  page = query.page_in<EventRow>(edit tx, paging.page())
+  EventPage(events.with_shares(edit tx, member, page.items), page.next)
+}
+
+fn list_events(member: Member, edit tx: Tx, search: Search, paging: Paging) -> EventPage {
+  read_page(edit tx, member, search.query(member), paging)
+}
