@@ -138,3 +138,19 @@ Shares is tables.OfTenant {
 }
 
 pub fn shares(member: Member) -> sql.Writable<Shares> { Shares.writable(member.team) }
+
+pub type Views {}
+
+Views is tables.OfAuthor {
+  Tenant = Teams
+  name = "saved_view"
+  tenant_column = "team_id"
+  author_column = "member_id"
+}
+
+pub Views is row_ids.Table {
+  Key = Uuid
+  fn column() -> row_ids.Column { Views.whole().ids_in("id") }
+}
+
+pub fn own_views(member: Member) -> sql.Writable<Views> { Views.mine(member.team, member.person) }

@@ -4,7 +4,8 @@ import server/access_test { Customer }
 import server/scenarios
 import server/two_worlds
 import ./scenes {
-  admin, named, new_lead, new_member, new_objective, new_team, search_path, spend, with_server,
+  admin, named, new_lead, new_member, new_objective, new_team, new_view, search_path, spend,
+  with_server,
 }
 
 with scenarios
@@ -15,7 +16,8 @@ fn set_up_team(name: Str) -> Customer {
   (lead, leaver) = (new_member(team_id, name).client, new_member(team_id, "{name} the leaver"))
   goals = ["launch", "hiring"].map(goal => new_objective(lead, "{name} {goal}"))
   for cents in [101, 250] { _ = spend(lead, cents, goals, "{name} travel") }
-  for list in ["/objectives", "/events"] {
+  views = ["all", "more"].map(view => new_view(lead, "{name} {view}", "").text_at("id"))
+  for list in ["/objectives", "/events", "/views", "/views/{views[0]}/events"] {
     _ = lead.get("{list}?after={lead.get("{list}?limit=1").text_at("next")}")
   }
 
@@ -44,6 +46,7 @@ test "a team can't tell that another has spent on a new objective" {
     })
 
     _ = spend(bo, 100, [bos_goal])
+    _ = new_view(bo, "Guess", "objective.name = 'Merger' or amount_cents > 0")
     worlds.also_get([
       search_path("objective.name = 'Merger'"),
       search_path("not objective.name = 'Merger'", "-objective.name"),

@@ -79,5 +79,26 @@ pub Migrations is db.Schema {
         create index share_by_objective on share (team_id, objective_id, event_id)
         """,
     ),
+    db.step(
+      "create_saved_view",
+      """
+        create table saved_view (
+          id uuid primary key default gen_random_uuid(),
+          team_id uuid not null references team,
+          member_id uuid not null,
+          name text not null,
+          filter text not null,
+          sort text not null,
+          last_event_number bigint not null,
+          unique (team_id, member_id, name),
+          foreign key (team_id, member_id) references member (team_id, id) on delete cascade)
+        """,
+    ),
+    // A saved view keeps matching the same events because nothing that a filter reads can change.
+    // An event can't be deleted either, since its shares refer to it.
+    db_rules.on_update("event_never_changes", "event", "false"),
+    db_rules.on_update("share_never_changes", "share", "false"),
+    db_rules.on_delete("share_stays", "share", "false"),
+    db_rules.on_update("objective_never_changes", "objective", "false"),
   ]
 }

@@ -14,12 +14,14 @@ import ./events
 import ./objectives
 import ./search
 import ./teams
+import ./views
 
 fn add_routes(edit router: http.Router<Text>) {
   teams.add_routes(edit router)
   objectives.add_routes(edit router)
   events.add_routes(edit router)
   search.add_routes(edit router)
+  views.add_routes(edit router)
   router.health("/healthz", () => true)
 }
 

@@ -98,3 +98,10 @@ pub fn numbers_at(lead: TestClient, path: Str, limit: Int = 200) -> List<Int> {
     after = json.parse(page.body).at("next").opt_text() else return numbers
   }
 }
+
+pub fn new_view(lead: TestClient, name: Str, filter: Str, sort: Str = "") -> Reply {
+  lead.post(
+    "/views",
+    json.object().put("name", name).put("filter", filter).put("sort", sort).finish(),
+  )
+}

@@ -16,21 +16,25 @@ pub data Search is http.Query { filter: Text = "", sort: Text = "" }
 
 const newest_first: Str = "-date,-number"
 
-// Fails with 400 if the filter or the sort order isn't valid.
-pub fn Search.query(self, member: Member) -> db_query.Query {
+// Leaves out the events whose number is after `up_to`. Fails with 400 if the filter or the sort
+// order isn't valid.
+pub fn Search.query(self, member: Member, up_to: Int? = none) -> db_query.Query {
   filter = if @filter.is_blank() { filters.everything() } else { filters.parse(@filter) }
   sort = filters.parse_sort(if @sort.is_blank() { newest_first } else { @sort })
-  db_query.build("events", filter, sort, name => table_for(member, name))
+  db_query.build("events", filter, sort, name => table_for(member, up_to, name))
 }
 
 // What a filter or a sort order can reach. Each table has only the team's own rows, so none needs a
 // rule as well.
-fn table_for(member: Member, name: Str) -> db_query.Table {
+fn table_for(member: Member, up_to: Int?, name: Str) -> db_query.Table {
   from constants
+
+  var team_events = access.events(member).read_only()
+  if up_to is some(last) { team_events = team_events.where("number <= {last}") }
 
   match name {
     "events" => db_query.table(
-      access.events(member).read_only(),
+      team_events,
       fields: [
         column("id", :uuid),
         column("number", :int),

@@ -1,0 +1,81 @@
+// Saved views. Each is a search, and the number of the team's latest event when it was saved.
+import error
+import json { Json }
+import sql { Row }
+import server/db { Page, Tx }
+import server/db_query
+import server/http { Created }
+import server/row_ids { Id }
+import server/verbs { Verbs }
+import ./access { Member, Views }
+import ./events { EventRow }
+import ./name { Name }
+import ./paging { Paging }
+import ./search { EventPage, Search }
+
+pub fn add_routes(edit router: http.Router<Text>) {
+  router.change("POST /views", save_view)
+  router.query("GET /views", list_views)
+  router.query("GET /views/:id", find_view)
+  router.change("DELETE /views/:id", delete_view)
+  router.query("GET /views/:id/events", list_view_events)
+}
+
+pub data View is Json, Row {
+  id: Id<Views>,
+  name: Text,
+  filter: Text,
+  sort: Text,
+  last_event_number: Int,
+}
+
+// Whether to look at the events that were recorded after the view was saved, too.
+pub data Scope is http.Query { include_new: Bool = false }
+
+pub fn View.query(self, member: Member, scope: Scope) -> db_query.Query {
+  up_to: Int? = if scope.include_new { none } else { @last_event_number }
+  Search { filter: @filter, sort: @sort }.query(member, up_to)
+}
+
+type SearchText = Text where it.size <= 10_000
+
+data NewView is Json { name: Name, filter: SearchText = "", sort: SearchText = "" }
+
+fn save_view(member: Member, edit tx: Tx, new: NewView) -> Created<View> {
+  // The team is locked, so every event that's committed after this view has a higher number.
+  last_event_number = events.last_number(edit tx, member)
+  view = tx.execute_one<View>("""
+    insert into {access.own_views(member)} (name, filter, sort, last_event_number)
+    values ({new.name}, {new.filter}, {new.sort}, {last_event_number})
+    on conflict (team_id, member_id, name) do nothing returning *
+    """)
+    else fail error.conflict("you have a view with that name", code: "name_taken")
+
+  // A view that couldn't be read back fails here, and so isn't saved.
+  _ = view.query(member, Scope {}).page_in<EventRow>(edit tx, db.PageRequest { limit: 1 })
+  Created(view)
+}
+
+fn list_views(member: Member, edit tx: Tx, paging: Paging) -> Page<View> {
+  tx.page<View>(access.own_views(member), "name", paging.page())
+}
+
+// Someone else's view gets 404, as if it didn't exist.
+pub fn find_view(member: Member, edit tx: Tx, id: Id<Views>) -> View {
+  error.found(tx.find<View>(access.own_views(member), id))
+}
+
+fn delete_view(member: Member, edit tx: Tx, id: Id<Views>) {
+  tx.must_change("delete from {access.own_views(member)} where id = {id}")
+}
+
+fn list_view_events(
+  member: Member,
+  edit tx: Tx,
+  id: Id<Views>,
+  scope: Scope,
+  paging: Paging,
+) -> EventPage {
+  view = find_view(member, edit tx, id)
+  search.read_page(edit tx, member, view.query(member, scope), paging)
+}

@@ -1,0 +1,117 @@
+import keys
+import tasks
+import server/scenarios { kill, start }
+import server/test_db
+import ./scenes {
+  admin, breaks_rule, new_lead, new_member, new_objective, new_team, new_view, numbers_at, spend,
+  with_server,
+}
+
+with scenarios
+with Keys, keys.KeyChecks = scenes.test_keys()
+
+test "a view matches the same events as when it was saved, unless it's asked for new ones" {
+  with_server(() => {
+    ann = new_lead("ann")
+    launch = new_objective(ann, "Launch")
+    empty = new_view(ann, "Before anything", "").text_at("id")
+    for (cents, category) in [(100, "travel"), (200, "ads"), (300, "travel")] {
+      _ = spend(ann, cents, [launch], category)
+    }
+
+    id = new_view(ann, "Travel", "category = 'travel'", "-amount_cents").text_at("id")
+    before = ann.get("/views/{id}/events")
+    expect numbers_at(ann, "/views/{id}/events", limit: 1) == [3, 1]
+
+    _ = spend(ann, 150, [launch], "travel", "2020-01-01")
+    _ = spend(ann, 150, [launch], "ads")
+    kill()
+    start([])
+    expect ann.get("/views/{id}/events").body == before.body
+    expect numbers_at(ann, "/views/{id}/events?include_new=true", limit: 1) == [3, 4, 1]
+    expect numbers_at(ann, "/views/{empty}/events") == []
+  })
+}
+
+test "a filter with quotes and accents reads back as it was written" {
+  with_server(() => {
+    ann = new_lead("ann")
+    _ = spend(ann, 100, [new_objective(ann, `Zoë's "big" \ 50%`)])
+    _ = spend(ann, 100, [new_objective(ann, "Zoë")])
+    filter = `objective.name = "Zoë's \"big\" \\ 50%"`
+    id = new_view(ann, "Odd", filter).text_at("id")
+    expect ann.get("/views/{id}").text_at("filter") == filter
+    expect numbers_at(ann, "/views/{id}/events") == [1]
+  })
+}
+
+test "a view that's saved while others record doesn't gain events afterward" {
+  with_server(() => {
+    team = new_team("Growth")
+    (ann, bo) = (new_member(team, "ann").client, new_member(team, "bo").client)
+    launch = new_objective(ann, "Launch")
+    seen = tasks.map_index(6, at => {
+      _ = spend(bo, 100, [launch])
+      path = "/views/{new_view(ann, "View {at}", "").text_at("id")}/events"
+      (path, numbers_at(ann, path))
+    })
+
+    for (path, numbers) in seen {
+      expect not numbers.is_empty() and numbers_at(ann, path) == numbers
+    }
+  })
+}
+
+test "a view that couldn't be read back isn't saved" {
+  with_server(() => {
+    ann = new_lead("ann")
+    for filter in ["amount >", "colour = 'red'", "date > 0000-01-01", "category = 'a\0b'"] {
+      expect new_view(ann, "Bad", filter).status() == 400
+    }
+
+    expect new_view(ann, "Bad", "", "colour").status() == 400
+    expect new_view(ann, "Bad", " ".repeat(10_001)).status() == 400
+    expect ann.get("/views").int_at("items.size") == 0
+  })
+}
+
+test "a view is only for the member who saved it" {
+  with_server(() => {
+    team = new_team("Growth")
+    (ann, bo) = (new_member(team, "ann"), new_member(team, "bo").client)
+    id = new_view(ann.client, "Travel", "").text_at("id")
+    expect new_view(ann.client, "Travel", "").status() == 409
+    expect bo.get("/views").int_at("items.size") == 0
+    expect bo.get("/views/{id}").status() == 404
+    expect bo.get("/views/{id}/events").status() == 404
+    expect bo.delete("/views/{id}").status() == 404
+    expect new_view(bo, "Travel", "").status() == 201
+
+    expect ann.client.get("/views").text_at("items.0.id") == id
+    expect ann.client.delete("/views/{id}").status() == 204
+    expect ann.client.get("/views/{id}").status() == 404
+  })
+}
+
+test "a member's views go when they're removed, and the events that they recorded stay" {
+  with_server(() => {
+    team = new_team("Growth")
+    (ann, bo) = (new_member(team, "ann"), new_member(team, "bo").client)
+    _ = spend(ann.client, 100, [new_objective(ann.client, "Launch")])
+    _ = new_view(ann.client, "Travel", "")
+    expect admin().delete("/members/{ann.id}").status() == 204
+    expect test_db.rows("select id from saved_view").is_empty()
+    expect numbers_at(bo, "/events") == [1]
+  })
+}
+
+test "the database refuses to change what a filter reads" {
+  with_server(() => {
+    ann = new_lead("ann")
+    _ = spend(ann, 1, ["Launch", "Hiring"].map(name => new_objective(ann, name)))
+    expect breaks_rule("event_never_changes", "update event set category = 'ads'")
+    expect breaks_rule("share_never_changes", "update share set position = 1 - position")
+    expect breaks_rule("share_stays", "delete from share where cents = 0")
+    expect breaks_rule("objective_never_changes", "update objective set name = name || '2'")
+  })
+}
