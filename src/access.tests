@@ -39,7 +39,8 @@ test "each route keeps teams apart" {
 test "a team can't tell that another has spent on a new objective" {
   set_time_limit(5m)
   two_worlds.run(with_server, worlds => {
-    (ann, bo) = (new_lead("ann"), new_lead("bo"))
+    (anns_account, bo) = (new_member(new_team("Growth"), "ann"), new_lead("bo"))
+    ann = anns_account.client
     (anns_goal, bos_goal) = (new_objective(ann, "Launch"), new_objective(bo, "Hiring"))
     _ = worlds.secretly(owner: ann, outsiders: [bo], () => {
       spend(ann, 501, [new_objective(ann, "Merger"), anns_goal], "lawyers")
@@ -47,6 +48,7 @@ test "a team can't tell that another has spent on a new objective" {
 
     _ = spend(bo, 100, [bos_goal])
     _ = new_view(bo, "Guess", "objective.name = 'Merger' or amount_cents > 0")
+    _ = bo.delete("/members/{anns_account.id}")
     worlds.also_get([
       search_path("objective.name = 'Merger'"),
       search_path("not objective.name = 'Merger'", "-objective.name"),

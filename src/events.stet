@@ -118,6 +118,15 @@ pub fn with_shares(edit tx: Tx, member: Member, rows: [EventRow]) -> List<Event>
   })
 }
 
+// Returns the events that have these numbers, in that order.
+pub fn numbered(edit tx: Tx, member: Member, numbers: [Int]) -> List<Event> {
+  rows = tx.all<EventRow>("""
+    select * from {access.events(member)} where number = any({numbers})
+    order by array_position({numbers}::bigint[], number)
+    """)
+  with_shares(edit tx, member, rows)
+}
+
 fn show_event(member: Member, edit tx: Tx, id: Id<Events>) -> Event {
   stored = error.found(tx.find<EventRow>(access.events(member), id))
   with_shares(edit tx, member, [stored])[0]

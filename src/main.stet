@@ -13,6 +13,7 @@ import ./database
 import ./events
 import ./objectives
 import ./search
+import ./spreadsheet
 import ./teams
 import ./views
 
@@ -22,6 +23,7 @@ fn add_routes(edit router: http.Router<Text>) {
   events.add_routes(edit router)
   search.add_routes(edit router)
   views.add_routes(edit router)
+  spreadsheet.add_routes(edit router)
   router.health("/healthz", () => true)
 }
 

@@ -1,0 +1,64 @@
+// Downloading a saved view as CSV.
+import csv
+import sql { Row }
+import time { Date }
+import server/db
+import server/http
+import server/row_ids { Id }
+import server/sheets
+import server/verbs { Verbs }
+import ./access { Member, Views }
+import ./events { Event }
+import ./money { Cents }
+import ./paging { max_page_size }
+import ./views { Scope }
+
+pub fn add_routes(edit router: http.Router<Text>) {
+  router.with(http.Options { time_limit: 30m }, group => {
+    group.stream("GET /views/:id/events.csv", download_view)
+  })
+}
+
+// A line is one share. It leaves out the event's whole amount, which a sum would count once for
+// each share.
+data Line is csv.Csv { event: Int, date: Date, category: Text, objective: Text, cents: Cents }
+
+fn lines_of(event: Event) -> List<Line> {
+  claim result.sum(line => line.cents) == event.amount_cents
+
+  event.shares.map(share => Line {
+    event: event.number,
+    date: event.date,
+    category: event.category,
+    objective: share.objective.name,
+    cents: share.cents,
+  })
+}
+
+data Match is Row { number: Int }
+
+// This first lists the matches, from one snapshot, and then reads and sends a batch of them at a
+// time. Events never change, so the batches agree, and a slow client holds no database connection.
+fn download_view(member: Member, edit out: http.Stream, id: Id<Views>, scope: Scope) {
+  view = db.snapshot(tx => views.find_view(member, edit tx, id))
+  var numbers = List<Int>()
+  db.each_batch(view.query(member, scope).select<Match>(), matches => {
+    for each in matches { numbers.push(each.number) }
+  })
+
+  out.send_with(http.bytes(200, sheets.content_type, []).as_attachment("{view.name}.csv"), to => {
+    var sheet = csv.Writer.for_people(',')
+    sheet.write_header<Line>()
+    to.add("\u{feff}{sheet.take_text()}")  // Without this mark, Excel doesn't read it as UTF-8.
+
+    for batch in numbers.chunks(max_page_size) {
+      for event in db.snapshot(tx => events.numbered(edit tx, member, batch)) {
+        for line in lines_of(event) {
+          sheet.write_record(line) catch _ { panic("a line has the header's columns") }
+        }
+      }
+
+      to.add(sheet.take_text())
+    }
+  })
+}
