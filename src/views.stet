@@ -42,6 +42,11 @@ type SearchText = Text where it.size <= 10_000
 data NewView is Json { name: Name, filter: SearchText = "", sort: SearchText = "" }
 
 fn save_view(member: Member, edit tx: Tx, new: NewView) -> Created<View> {
+  // Only Postgres can refuse some filters, so try this one. It's tried on no events, since the
+  // team's other writes are waiting.
+  trial = Search { filter: new.filter, sort: new.sort }.query(member, up_to: 0)
+  _ = trial.page_in<EventRow>(edit tx, db.PageRequest { limit: 1 })
+
   // The team is locked, so every event that's committed after this view has a higher number.
   last_event_number = events.last_number(edit tx, member)
   view = tx.execute_one<View>("""
@@ -51,8 +56,6 @@ fn save_view(member: Member, edit tx: Tx, new: NewView) -> Created<View> {
     """)
     else fail error.conflict("you have a view with that name", code: "name_taken")
 
-  // A view that couldn't be read back fails here, and so isn't saved.
-  _ = view.query(member, Scope {}).page_in<EventRow>(edit tx, db.PageRequest { limit: 1 })
   Created(view)
 }
 
