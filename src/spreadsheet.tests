@@ -67,3 +67,11 @@ test "a download is whole or fails, whatever goes wrong" {
     if download.end is :status(200) { expect download.body == whole }
   })
 }
+
+test "any line can be written, and reads back as one row with its cents" (line: Line) {
+  var sheet = csv.Writer.for_people(',')
+  sheet.write_header<Line>()
+  sheet.write_record(line)
+  rows = csv.rows(sheet.take_text(), ',')
+  expect rows.size == 2 and rows[1].size == 5 and rows[1][4] == "{line.cents}"
+}
