@@ -16,3 +16,16 @@
 6. A request that's retried under the same idempotency key doesn't record the spending twice.
 
 ## Other rules
+- An event can't be edited or deleted, and an objective can't be renamed or deleted, since that would change what saved views match. To correct an event, record its negative with the same shares, and then the right one.
+- An amount is at most 10^12 cents either side of zero, and may be zero. An event has 1 to 50 objectives, none listed twice, and each weight is from 1 to 10^12.
+- A date may be in the future. Its year is from 1 to 9999.
+- Each team's events are numbered from 1, in the order that they were recorded.
+- A name or a category has 1 to 100 characters, with no space at either end. A category is any such text, and "Travel" isn't "travel", except to `contains`, `starts_with` and `like`, which ignore the case of ASCII letters.
+- A name that's taken gets 409. A team's is unique among teams, an objective's in its team, and a view's among its member's views.
+- Another team's event, or another member's view, gets 404. Another team's objective in a new event gets the same 400 as one that doesn't exist.
+- Events that tie in a sort are ordered by number, in the direction of the last sort key. A split event sorts by whichever of its objectives comes first in that order.
+- A view belongs to the member who saved it, and is deleted with them. It can't be edited. Its filter and its sort order each have at most 10,000 bytes, and one that isn't valid is refused when it's saved.
+- A spreadsheet is CSV, with a line for each share, in cents. Text that a spreadsheet would run as a formula, or read as a number, gets a ' before it. A download has 30 minutes.
+- The admin's token reads no spending, but can issue any member's token. A new token ends the member's last one.
+- An idempotency key is remembered for a day.
+- Members are trusted not to flood the service, so there's no quota or rate limit.
