@@ -95,10 +95,49 @@ pub Migrations is db.Schema {
         """,
     ),
     // A saved view keeps matching the same events because nothing that a filter reads can change.
-    // An event can't be deleted either, since its shares refer to it.
     db_rules.on_update("event_never_changes", "event", "false"),
     db_rules.on_update("share_never_changes", "share", "false"),
     db_rules.on_delete("share_stays", "share", "false"),
     db_rules.on_update("objective_never_changes", "objective", "false"),
+    // A foreign key isn't enough, since one statement can delete a row and add another with its id.
+    db_rules.on_delete("event_stays", "event", "false"),
+    db_rules.on_delete("objective_stays", "objective", "false"),
+    // Only the transaction that records an event can give it shares. This is a trigger, since a
+    // rule can't ask which transaction it's in. Events that are already stored get this step's.
+    db.step(
+      "share_comes_with_its_event",
+      """
+        alter table event add column recorded_in xid8 not null default pg_current_xact_id();
+        create function refuse_late_share() returns trigger language plpgsql as $$
+        begin
+          if not exists (
+            select 1 from event
+            where team_id = new.team_id and id = new.event_id and recorded_in = pg_current_xact_id()
+          ) then
+            raise integrity_constraint_violation using constraint = 'share_comes_with_its_event';
+          end if;
+          return null;
+        end $$;
+        create trigger share_comes_with_its_event after insert on share
+        for each row execute function refuse_late_share()
+        """,
+    ),
+    // A view covers the numbers from 1 to its last. These rules leave none of those free.
+    db_rules.on_insert(
+      "event_follows_the_last",
+      "event",
+      """
+        new.number = 1 or exists (select 1 from event where team_id = new.team_id and number = new.number - 1)
+        """,
+    ),
+    db_rules.on_insert(
+      "view_covers_only_the_past",
+      "saved_view",
+      """
+        new.last_event_number = 0
+          or exists (select 1 from event where team_id = new.team_id and number = new.last_event_number)
+        """,
+    ),
+    db_rules.on_update("view_never_changes", "saved_view", "false"),
   ]
 }

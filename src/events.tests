@@ -105,12 +105,13 @@ test "the database refuses shares that don't add up" {
   with_server(() => {
     ann = new_lead("ann")
     _ = spend(ann, 100, [new_objective(ann, "Launch")])
-    _ = new_objective(ann, "Hiring")
     expect breaks_rule(
       "shares_add_up",
       """
-        insert into share select event.team_id, event.id, 1, objective.id, 1
-        from event, objective where objective.name = 'Hiring'
+        with added as (
+          insert into event (team_id, number, date, category, amount_cents)
+          select id, 2, '2027-01-01', 'with a cent too many', 100 from team returning *)
+        insert into share select added.team_id, added.id, 0, objective.id, 101 from added, objective
         """,
     )
     expect breaks_rule(

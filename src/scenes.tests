@@ -1,4 +1,5 @@
 // Helpers for tests that run the real server beside an empty database, on a simulated network.
+import error
 import json
 import keys { FakeKeys }
 import sql
@@ -72,15 +73,24 @@ pub fn ints_in(reply: Reply, list: Str, path: Str) -> List<Int> {
 }
 
 // Sends a statement straight to the scene's database, as a faulty route or an operator might.
-pub fn breaks_rule(rule: Str, statement: Sql) -> Bool {
+fn refusal_of(statement: Sql) -> error.Error? {
   with db.Pool = db.new_pool(), db.Db = test_db.of_scene() {
-    db.transaction(tx => tx.execute(db.unchecked(statement))) catch e {
-      expect e.cause is :rejected and e.operator_message().contains(rule)
-      return true
-    }
+    db.transaction(tx => tx.execute(db.unchecked(statement))) catch e { return e }
   }
 
-  false
+  none
+}
+
+pub fn breaks_rule(rule: Str, statement: Sql) -> Bool {
+  refusal = refusal_of(statement) else return false
+  expect refusal.cause is :rejected and refusal.operator_message().contains(rule)
+  true
+}
+
+pub fn breaks_constraint(constraint: Str, statement: Sql) -> Bool {
+  refusal = refusal_of(statement) else return false
+  expect refusal.cause is :constraint(name) | :foreign_key(name) and name == constraint
+  true
 }
 
 pub fn search_path(filter: Str, sort: Str = "") -> Text {

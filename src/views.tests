@@ -2,9 +2,11 @@ import keys
 import tasks
 import server/scenarios { kill, start }
 import server/test_db
+import ./database
+import ./main
 import ./scenes {
-  admin, breaks_rule, new_lead, new_member, new_objective, new_team, new_view, numbers_at, spend,
-  with_server,
+  admin, breaks_constraint, breaks_rule, new_lead, new_member, new_objective, new_team, new_view,
+  numbers_at, spend, with_server,
 }
 
 with scenarios
@@ -113,5 +115,120 @@ test "the database refuses to change what a filter reads" {
     expect breaks_rule("share_never_changes", "update share set position = 1 - position")
     expect breaks_rule("share_stays", "delete from share where cents = 0")
     expect breaks_rule("objective_never_changes", "update objective set name = name || '2'")
+  })
+}
+
+test "the database refuses a new share of an old event, even if the shares would still add up" {
+  with_server(() => {
+    ann = new_lead("ann")
+    ids = ["Launch", "Hiring", "Support"].map(name => new_objective(ann, name))
+    _ = spend(ann, 100, ids[..1])
+    view = new_view(ann, "Hiring", "objective.name = 'Hiring'").text_at("id")
+    for cents in [0, 1] {
+      expect breaks_constraint(
+        "share_comes_with_its_event",
+        """
+          insert into share select event.team_id, event.id, 1, objective.id, {cents}
+          from event, objective where objective.name = 'Hiring'
+          """,
+      )
+    }
+
+    expect breaks_constraint(
+      "share_comes_with_its_event",
+      """
+        insert into share select event.team_id, event.id, position, objective.id, cents
+        from event, objective
+        join (values ('Hiring', 1, 5), ('Support', 2, -5)) added (name, position, cents) using (name)
+        """,
+    )
+    expect numbers_at(ann, "/views/{view}/events") == []
+  })
+}
+
+test "the database refuses to replace an event or an objective with another that has its id" {
+  with_server(() => {
+    ann = new_lead("ann")
+    _ = spend(ann, 100, [new_objective(ann, "Launch")])
+    expect breaks_rule(
+      "event_stays",
+      """
+        with gone as (delete from event returning *)
+        insert into event (id, team_id, number, date, category, amount_cents)
+        select id, team_id, number, date, 'ads', amount_cents from gone
+        """,
+    )
+    expect breaks_rule(
+      "objective_stays",
+      """
+        with gone as (delete from objective returning *)
+        insert into objective select id, team_id, 'Hiring' from gone
+        """,
+    )
+  })
+}
+
+test "an event that was stored before that rule can't gain a share either" {
+  first_release = database.Migrations.steps[..13]
+  stored: List<Sql> = [
+    "insert into team (name) values ('Growth')",
+    "insert into objective (team_id, name) select id, 'Launch' from team",
+    insert_event(1),
+    "insert into objective (team_id, name) select id, 'Hiring' from team",
+  ]
+
+  test_db.run(main.main, first_release, inserts: stored, () => {
+    expect breaks_constraint(
+      "share_comes_with_its_event",
+      """
+        insert into share select event.team_id, event.id, 1, objective.id, 0
+        from event, objective where objective.name = 'Hiring'
+        """,
+    )
+
+    ann = new_member(admin().get("/teams").text_at("items.0.id"), "ann").client
+    expect spend(ann, 100, [new_objective(ann, "Support")]).int_at("number") == 2
+    expect numbers_at(ann, "/events") == [2, 1]
+  })
+}
+
+// Adds an event of 0 cents to each team that has an objective.
+fn insert_event(number: Int) -> Sql {
+  """
+    with added as (
+      insert into event (team_id, number, date, category, amount_cents)
+      select distinct team_id, {number}::bigint, date '2027-01-01', 'ads', 0 from objective returning *)
+    insert into share select team_id, added.id, 0, objective.id, 0 from added join objective using (team_id)
+    """
+}
+
+test "the database refuses an event that a view already covers, or a gap where one could go" {
+  with_server(() => {
+    ann = new_lead("ann")
+    _ = spend(ann, 100, [new_objective(ann, "Launch")])
+    view = new_view(ann, "All", "").text_at("id")
+    for number in [-1, 0, 3] {
+      expect breaks_rule("event_follows_the_last", insert_event(number))
+    }
+
+    expect not breaks_rule("event_follows_the_last", insert_event(2))
+    expect numbers_at(ann, "/views/{view}/events") == [1]
+  })
+}
+
+test "the database refuses to change a view, or to save one that covers events yet to come" {
+  with_server(() => {
+    ann = new_lead("ann")
+    _ = new_view(ann, "Before anything", "")
+    _ = spend(ann, 100, [new_objective(ann, "Launch")])
+    expect breaks_rule("view_never_changes", "update saved_view set last_event_number = 1")
+    expect breaks_rule("view_never_changes", "update saved_view set filter = 'false'")
+    expect breaks_rule(
+      "view_covers_only_the_past",
+      """
+        insert into saved_view (team_id, member_id, name, filter, sort, last_event_number)
+        select team_id, id, 'Ahead', '', '', 2 from member
+        """,
+    )
   })
 }
