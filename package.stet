@@ -8,3 +8,7 @@ limits src/main.stet
   // One file says which rows a statement can reach. Plain SQL can reach any.
   only src/access may use server/tables
   nobody may use db.unchecked
+
+  // So can several of the library's other opt-outs, such as `owned.any_tenant`.
+  only src/main may use db.all_read_committed
+  nobody may use other opt-outs

@@ -48,12 +48,28 @@ pub Member is verbs.Caller<Text> {
 
   // In a change, `admit_in` locks the team, so that each team's writes take turns.
   fn admit(take by: SignedIn<Text>, _given: (), edit tx: Tx) -> Member {
+    // Only someone who signed in as a member is let in, and only as themselves.
+    claim if succeeds { by.role == Int(Role.member) and is_caller(result.person, by) }
+
+    // It's the caller's own membership that's looked up, and the team's lock isn't turned off.
+    claim before tables.Admits.admit_in<Members>(_, member, _, lock) {
+      is_caller(member, by) and lock != some(false)
+    }
+
+    claim if succeeds { tables.Admits.admit_in returned _ }
+
     if by.role != Int(Role.member) { fail error.forbidden("the admin isn't in any team") }
 
     person = by.owner()
     team_id = error.found(tx.one<Text>("select team_id from {Members.rows_naming(person)}"))
     (team, _) = Members.admit_in(edit tx, person, team_id)
     Member { team, person }
+  }
+}
+
+spec fn is_caller(person: auth.Owner, by: SignedIn<Text>) -> Bool {
+  any http.SignedIn<Text>.owner(caller) returned owner {
+    identical(caller, by) and identical(owner, person)
   }
 }
 

@@ -4,10 +4,12 @@
 import cores
 import keys
 import settings
+import sql
 import system
 import server/config
 import server/db { Db }
 import server/http
+import server/tables
 import ./access { Role }
 import ./database
 import ./events
@@ -16,6 +18,32 @@ import ./search
 import ./spreadsheet
 import ./teams
 import ./views
+
+// Every way to a table's rows goes through `sql.any_owned`, and only these are used.
+claim never uses sql.any_owned except [
+  // These need a team, and only `Member.admit` can get one.
+  tables.OfTenant.readable,
+  tables.OfTenant.writable,
+  tables.OfAuthor.mine,
+  // These find out who is calling.
+  access.sign_in,
+  access.Member.admit,
+  // The admin reaches teams and members, and so no spending.
+  access.all_teams,
+  access.all_members,
+  // These only name the column that has a table's ids.
+  access.Teams.column,
+  access.Members.column,
+  access.Objectives.column,
+  access.Events.column,
+  access.Views.column,
+]
+
+// A new event or view gets its number in the transaction that admitted the member, and so holds
+// their team's lock.
+claim before events.last_number(_, member) inside db.change {
+  any access.Member.admit(_, _, _) returned admitted { identical(admitted, member) }
+}
 
 fn add_routes(edit router: http.Router<Text>) {
   teams.add_routes(edit router)
