@@ -4,8 +4,8 @@ import server/access_test { Customer }
 import server/scenarios
 import server/two_worlds
 import ./scenes {
-  admin, named, new_lead, new_member, new_objective, new_team, new_view, search_path, spend,
-  with_server,
+  Part, admin, breaks_constraint, new_lead, new_member, new_objective, new_team, new_view,
+  numbers_at, search_path, spend, spend_in_parts, with_server,
 }
 
 with scenarios
@@ -55,5 +55,108 @@ test "a team can't tell that another has spent on a new objective" {
       search_path("objective.id = '{anns_goal}'", "objective.id"),
       search_path("objective.any(name starts_with 'm' or ^amount_cents = 501)"),
     ])
+  })
+}
+
+test "a team can't tell that another has used a name, a number or an idempotency key" {
+  set_time_limit(5m)
+  two_worlds.run(with_server, worlds => {
+    (anns_account, bo) = (new_member(new_team("Growth"), "ann"), new_lead("bo"))
+    ann = anns_account.client
+    secret = worlds.secretly(owner: ann, outsiders: [bo], () => {
+      goal = new_objective(ann, "Merger")
+      event = spend(ann.with_header("idempotency-key", "invoice 7"), 501, [goal])
+      _ = new_view(ann, "Review", "")
+      event
+    })
+
+    _ = new_view(bo, "Review", "")
+    bos_goal = new_objective(bo, "Merger")
+    _ = spend(bo.with_header("idempotency-key", "invoice 7"), 501, [bos_goal])
+
+    anns_goal = secret.text_at("shares.0.objective.id")
+    _ = spend(bo, 100, [anns_goal])
+    _ = spend(bo, 100, [bos_goal, anns_goal])
+    _ = bo.get("/events/{secret.text_at("id")}")
+    _ = bo.delete("/members/{anns_account.id}")
+  })
+}
+
+const sorts: List<Text> = ["", "amount_cents", "-category", "objective.name", "-objective.name"]
+
+// Searches that tell the two events below apart, if they can see them. A `like` pattern that ends
+// in a backslash is an error in SQL, so the last two would fail if Postgres tried them on one.
+const guesses: List<Text> = [
+  "amount_cents > 500",
+  "category = 'ads' or date < 2027-01-01",
+  "not objective.name != 'Launch'",
+  "objective.any(name = 'Hiring' and ^amount_cents < 0)",
+  "category like category",
+  "objective.any(name like ^category)",
+]
+
+test "neither another team nor the admin can tell how much was spent, when, or on what" {
+  set_time_limit(5m)
+  two_worlds.run(with_server, worlds => {
+    (ann, bo) = (new_lead("ann"), new_lead("bo"))
+    (launch, hiring) = (new_objective(ann, "Launch"), new_objective(ann, "Hiring"))
+    bos_goals = ["Launch", "Hiring"].map(name => new_objective(bo, name))
+    _ = spend(bo, 100, bos_goals, "hotels")
+    _ = worlds.secretly_either(
+      owner: ann,
+      outsiders: [bo, admin()],
+      () => spend(ann, 501, [launch], "ads", "2026-12-31"),
+      () => {
+        parts = [Part { objective_id: hiring, weight: 3 }, Part { objective_id: launch }]
+        spend_in_parts(ann, -7, parts, `L\`, "2027-03-01")
+      },
+    )
+
+    // Ann's event sorts before Bo's in one world, and after them in the other.
+    _ = spend(bo, 200, bos_goals[..1], "hotels")
+    for sort in sorts { _ = numbers_at(bo, search_path("", sort), limit: 1) }
+
+    for at, guess in guesses {
+      _ = numbers_at(bo, search_path(guess))
+      _ = bo.get("/views/{new_view(bo, "Guess {at}", guess).text_at("id")}/events.csv")
+    }
+  })
+}
+
+test "nobody can tell that a member has saved a view, even in the same team" {
+  set_time_limit(5m)
+  two_worlds.run(with_server, worlds => {
+    team = new_team("Growth")
+    (ann, cy) = (new_member(team, "ann").client, new_member(team, "cy").client)
+    _ = spend(cy, 100, [new_objective(cy, "Launch")])
+    secret = worlds.secretly(owner: ann, outsiders: [cy, admin()], () => {
+      new_view(ann.with_header("idempotency-key", "view 1"), "Review", "amount_cents > 0")
+    })
+
+    _ = new_view(cy.with_header("idempotency-key", "view 1"), "Review", "amount_cents > 0")
+    _ = cy.delete("/views/{secret.text_at("id")}")
+  })
+}
+
+test "the database refuses a share of another team's objective, or a view of its member" {
+  with_server(() => {
+    _ = (new_lead("ann"), new_objective(new_lead("bo"), "Merger"))
+    expect breaks_constraint(
+      "share_team_id_objective_id_fkey",
+      """
+        with added as (
+          insert into event (team_id, number, date, category, amount_cents)
+          select team_id, 1, '2027-01-01', 'lawyers', 100 from member where name = 'ann' returning *)
+        insert into share select added.team_id, added.id, 0, objective.id, 100 from added, objective
+        """,
+    )
+    expect breaks_constraint(
+      "saved_view_team_id_member_id_fkey",
+      """
+        insert into saved_view (team_id, member_id, name, filter, sort, last_event_number)
+        select team_id, (select id from member where name = 'bo'), 'All', '', '', 0
+        from member where name = 'ann'
+        """,
+    )
   })
 }
