@@ -8,7 +8,7 @@ import server/http { Created }
 import server/row
 import server/row_ids { Id }
 import server/verbs { Verbs }
-import ./access { Events, Member, Objectives }
+import ./access { Events, Member, Objectives, Shares }
 import ./money { Cents, Weight, max_shares }
 import ./name { Name }
 import ./objectives { Objective }
@@ -48,7 +48,32 @@ data NewShare is Row {
   cents: Int,
 }
 
+// Each objective has its own share, in the order that they were listed. All but the first have just
+// what their weight is due, so the first has the leftover.
+spec fn is_split_of(shares: [NewShare], new: NewEvent) -> Bool {
+  weights = new.shares.map(portion => portion.weight)
+  shares.size == new.shares.size
+    and shares.sum(share => share.cents) == new.amount_cents
+    and every at, share in shares {
+      share.position == at
+        and share.objective_id == new.shares[at].objective_id
+        and (at == 0 or share.cents == money.due(new.amount_cents, new.shares[at].weight, weights))
+    }
+}
+
 fn record_event(member: Member, edit tx: Tx, new: NewEvent) -> Created<Event> {
+  // The shares that are saved are the request's, and belong to the event that was just added.
+  claim before Tx.insert_all<Shares, sql.OneOwner, NewShare>(_, _, shares, _) {
+    is_split_of(shares, new)
+      and any Tx.execute_one<EventRow>(_, _) returned some(added) {
+        every share in shares { share.event_id == added.id }
+      }
+  }
+
+  claim if succeeds {
+    Tx.insert_all<Shares, sql.OneOwner, NewShare>.calls.size == 1
+  }
+
   check_objectives(edit tx, member, new.shares.map(portion => portion.objective_id))
 
   // The team is locked, so its numbers are committed in order, with no gaps.
@@ -96,8 +121,33 @@ pub data EventRow is Row {
 
 data ShareRow is Row { event_id: Id<Events>, share: Share }
 
+// These are the same events, in the same order.
+pub spec fn are_rows(events: [Event], rows: [EventRow]) -> Bool {
+  events.size == rows.size and every at, event in events {
+    EventRow { id, number, date, category, amount_cents } = rows[at]
+    event.id == id
+      and event.number == number
+      and event.date == date
+      and event.category == category
+      and event.amount_cents == amount_cents
+  }
+}
+
+spec fn shares_in(found: [ShareRow], id: Id<Events>) -> [Share] {
+  found.filter(each => each.event_id == id).map(each => each.share)
+}
+
 // Returns the events in the same order, each with its shares as they were listed.
 pub fn with_shares(edit tx: Tx, member: Member, rows: [EventRow]) -> List<Event> {
+  claim if succeeds { are_rows(result, rows) }
+
+  // An event has all of its own shares and no other's, in the order that the database sent them.
+  claim if succeeds {
+    any Tx.all<ShareRow>(_, _) returned found {
+      every event in result { event.shares == shares_in(found, event.id) }
+    }
+  }
+
   ids = rows.map(event => event.id)
   found = tx.all<ShareRow>("""
     select share.event_id, objective.id, objective.name, share.cents
@@ -105,16 +155,33 @@ pub fn with_shares(edit tx: Tx, member: Member, rows: [EventRow]) -> List<Event>
     where share.event_id = any({ids}) order by share.position
     """)
 
-  var by_event = Map<Id<Events>, List<Share>>()
-  for each in take found { by_event.get_or_insert(each.event_id, []).push(each.share) }
+  match_shares(rows, found)
+}
 
-  rows.map(event => Event {
-    id: event.id,
-    number: event.number,
-    date: event.date,
-    category: event.category,
-    amount_cents: event.amount_cents,
-    shares: by_event.swap_remove(event.id) else panic("an event is saved with its shares"),
+fn match_shares(rows: [EventRow], take found: List<ShareRow>) -> List<Event> {
+  claim are_rows(result, rows)
+  claim every event in result { event.shares == shares_in(old found, event.id) }
+
+  var by_event = Map<Id<Events>, List<Share>>()
+  for at, each in take found {
+    invariant every id: Id<Events> {
+      (by_event.get(id) else []) == shares_in((old found)[..at], id)
+    }
+
+    by_event.get_or_insert(each.event_id, []).push(each.share)
+  }
+
+  rows.map(event => {
+    invariant every id, shares in by_event { shares == shares_in(old found, id) }
+
+    Event {
+      id: event.id,
+      number: event.number,
+      date: event.date,
+      category: event.category,
+      amount_cents: event.amount_cents,
+      shares: by_event.swap_remove(event.id) else panic("an event is saved with its shares"),
+    }
   })
 }
 

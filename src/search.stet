@@ -72,7 +72,7 @@ pub EventPage is Json
 
 fn EventPage.new(take items: List<Event>, take next: Text?) -> EventPage {
   require items.size <= max_page_size
-  claim result.items == old items
+  claim result.items == old items and result.next == old next
 
   // A client that reads JSON's numbers as floats still gets the exact total.
   claim result.total_cents.abs() < 1 << 53
@@ -81,6 +81,13 @@ fn EventPage.new(take items: List<Event>, take next: Text?) -> EventPage {
 }
 
 pub fn read_page(edit tx: Tx, member: Member, query: db_query.Query, paging: Paging) -> EventPage {
+  // The page has just the events that the query found, and goes on from where it stopped.
+  claim if succeeds {
+    any db_query.Query.page_in<EventRow>(_, _, _, _) returned found {
+      events.are_rows(result.items, found.items) and result.next == found.next
+    }
+  }
+
   page = query.page_in<EventRow>(edit tx, paging.page())
   EventPage(events.with_shares(edit tx, member, page.items), page.next)
 }

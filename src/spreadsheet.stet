@@ -26,6 +26,16 @@ data Line is csv.Csv { event: Int, date: Date, category: Text, objective: Text, 
 fn lines_of(event: Event) -> List<Line> {
   claim result.sum(line => line.cents) == event.amount_cents
 
+  // Each share has one line, under its own objective's name.
+  claim result.size == event.shares.size
+  claim every at, line in result {
+    line.objective == event.shares[at].objective.name and line.cents == event.shares[at].cents
+  }
+
+  claim every line in result {
+    line.event == event.number and line.date == event.date and line.category == event.category
+  }
+
   event.shares.map(share => Line {
     event: event.number,
     date: event.date,
