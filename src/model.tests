@@ -1,9 +1,12 @@
 // Compares random searches, views and spreadsheets with a plain model, written from the spec.
 import csv
+import json
 import keys
 import random
 import server/scenarios { TestClient }
-import ./scenes { new_lead, new_objective, new_view, numbers_at, search_path, spend, with_server }
+import ./scenes {
+  Part, new_lead, new_objective, new_view, search_path, spend_in_parts, with_server,
+}
 
 with scenarios
 with Keys, keys.KeyChecks = scenes.test_keys()
@@ -12,15 +15,36 @@ with Keys, keys.KeyChecks = scenes.test_keys()
 const goals: List<Text> = ["Hiring", "Launch", "Merger", "Support"]
 const categories: List<Text> = ["ads", "software", "travel"]
 const dates: List<Text> = ["2026-12-31", "2027-01-01", "2027-01-31", "2027-02-01"]
-const amounts: List<Int> = [-101, 0, 1, 100, 101, 1_000_000_000_000]
+const amounts: List<Int> = [-1_000_000_000_000, -101, 0, 1, 100, 101, 1_000_000_000_000]
 
-data Spent { number: Int, cents: Int, category: Text, date: Text, goals: List<Text> }
+// A weight that's left out is 1.
+const weights: List<Int?> = [none, none, 1, 2, 3, 7, 1_000_000_000_000]
 
-type Team { lead: TestClient, goal_ids: Map<Text, Text>, spent: List<Spent> = [] }
+data Goal is json.Json { id: Text, name: Text }
+data Share is json.Json { objective: Goal, cents: Int }
+
+// An event, as a reply should show it.
+data Spent is json.Json {
+  id: Text,
+  number: Int,
+  date: Text,
+  category: Text,
+  amount_cents: Int,
+  shares: List<Share>,
+}
+
+// Each part gets its proportion in whole cents, and the first gets whatever that leaves.
+fn cents_for(amount: Int, parts: [Part]) -> List<Int> {
+  whole = i128(parts.sum(part => part.weight else 1))
+  others = parts[1..].map(part => Int(i128(amount) * i128(part.weight else 1) / whole))
+  [amount - others.sum()] + others
+}
+
+type Team { lead: TestClient, goals: List<Goal>, spent: List<Spent> = [] }
 
 fn Team.new(name: Str, owned: [Text]) -> Team {
   lead = new_lead(name)
-  Team { goal_ids: Map.of(owned, goal => (copy goal, new_objective(lead, goal))), lead }
+  Team { goals: owned.map(goal => Goal { id: new_objective(lead, goal), name: goal }), lead }
 }
 
 fn pick<T: Copy + Owned>(edit rng: random.Rng, choices: [T]) -> T {
@@ -28,19 +52,20 @@ fn pick<T: Copy + Owned>(edit rng: random.Rng, choices: [T]) -> T {
 }
 
 fn Team.spend_at_random(edit self, edit rng: random.Rng) {
-  var names = @goal_ids.keys()
-  rng.shuffle(edit names)
-  names.truncate(1 + rng.below(names.size))
-  event = Spent {
-    number: @spent.size + 1,
-    cents: pick(edit rng, amounts),
-    category: pick(edit rng, categories),
-    date: pick(edit rng, dates),
-    goals: names,
-  }
+  var listed = copy @goals
+  rng.shuffle(edit listed)
+  listed.truncate(1 + rng.below(listed.size))
+  parts = listed.map(goal => Part { objective_id: goal.id, weight: pick(edit rng, weights) })
+  amount_cents = pick(edit rng, amounts)
+  (category, date) = (pick(edit rng, categories), pick(edit rng, dates))
+  reply = spend_in_parts(@lead, amount_cents, parts, category, date)
+  expect reply.status() == 201
 
-  ids = event.goals.map(goal => copy @goal_ids[goal])
-  expect spend(@lead, event.cents, ids, event.category, event.date).status() == 201
+  cents = cents_for(amount_cents, parts)
+  shares = List.filled_by(listed.size, at => Share { objective: listed[at], cents: cents[at] })
+  id = reply.text_at("id")
+  event = Spent { id, number: @spent.size + 1, date, category, amount_cents, shares }
+  expect json.decode<Spent>(reply.body) == event
   @spent.push(event)
 }
 
@@ -79,10 +104,10 @@ fn Condition.filter(self) -> Text {
 
 fn Condition.holds(self, event: Spent) -> Bool {
   match self {
-    :for_goal(goal) => event.goals.has(goal)
+    :for_goal(goal) => event.shares.any(share => share.objective.name == goal)
     :in_category(category) => event.category == category
     :between(first, last) => first <= event.date <= last
-    :at_least(cents) => event.cents >= cents
+    :at_least(cents) => event.amount_cents >= cents
     :unless(inner) => not inner.holds(event)
     :both(a, b) => a.holds(event) and b.holds(event)
     :either(a, b) => a.holds(event) or b.holds(event)
@@ -100,20 +125,39 @@ fn expected(spent: [Spent], condition: Condition, order: Order) -> List<Spent> {
   matching = spent.filter(event => condition.holds(event))
   match order {
     :newest => matching.sorted_by(event => event.date[..]).reversed()
-    :largest => matching.sorted_by(event => -event.cents)
+    :largest => matching.sorted_by(event => -event.amount_cents)
     :by_category => matching.sorted_by(event => (event.category[..], event.date[..]))
-    :by_objective => matching.sorted_by(event => copy event.goals.sorted()[0])
+    :by_objective => matching.sorted_by(
+      event => copy event.shares.map(share => copy share.objective.name).sorted()[0]
+    )
   }
 }
 
-fn numbers(spent: [Spent]) -> List<Int> { spent.map(event => event.number) }
+data Page is json.Json { items: List<Spent>, total_cents: Int, next: Text? }
+
+// Follows `next` to the last page. Each page has to have its own total, and be full if more follow.
+fn events_at(lead: TestClient, path: Str, limit: Int = 200) -> List<Spent> {
+  var events = List<Spent>(), after = ""
+  loop {
+    reply =
+      lead.get("{path}{if path.contains("?") { "&" } else { "?" }}limit={limit}&after={after}")
+    expect reply.status() == 200
+    page = json.decode<Page>(reply.body)
+    expect page.total_cents == page.items.sum(event => event.amount_cents)
+    expect page.items.size == limit or (page.items.size < limit and page.next is none)
+    events.append(page.items)
+    after = page.next else return events
+  }
+}
 
 fn sheet_lines(event: Spent) -> List<List<Text>> {
-  (even, leftover) = (event.cents / event.goals.size, event.cents % event.goals.size)
-  List.filled_by(event.goals.size, at => {
-    cents = if at == 0 { even + leftover } else { even }
-    ["{event.number}", copy event.date, copy event.category, copy event.goals[at], "{cents}"]
-  })
+  event.shares.map(share => [
+    "{event.number}",
+    copy event.date,
+    copy event.category,
+    copy share.objective.name,
+    "{share.cents}",
+  ])
 }
 
 test "searches, views and spreadsheets agree with the model, as two teams go on spending" {
@@ -129,17 +173,22 @@ test "searches, views and spreadsheets agree with the model, as two teams go on 
       (condition, order) = (random_condition(edit rng, 2), pick(edit rng, Order.all))
       matching = expected(ann.spent, condition, order)
       path = search_path(condition.filter(), order.sort)
-      expect numbers_at(ann.lead, path, limit: 1 + rng.below(5)) == numbers(matching)
+      expect events_at(ann.lead, path, limit: 1 + rng.below(5)) == matching
 
       view = new_view(ann.lead, "View {round}", condition.filter(), order.sort)
       saved.push(("/views/{view.text_at("id")}/events", condition, order, matching))
     }
 
     for (path, condition, order, matched) in saved {
-      expect numbers_at(ann.lead, path, limit: 4) == numbers(matched)
+      expect events_at(ann.lead, path, limit: 4) == matched
       expect csv.rows(ann.lead.get("{path}.csv").body, ',')[1..] == matched.flat_map(sheet_lines)
-      expect numbers_at(ann.lead, "{path}?include_new=true")
-        == numbers(expected(ann.spent, condition, order))
+      expect events_at(ann.lead, "{path}?include_new=true") == expected(ann.spent, condition, order)
+    }
+
+    for team in [ann, bo] {
+      for event in team.spent {
+        expect json.decode<Spent>(team.lead.get("/events/{event.id}").body) == event
+      }
     }
   })
 }
