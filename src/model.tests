@@ -11,14 +11,32 @@ import ./scenes {
 with scenarios
 with Keys, keys.KeyChecks = scenes.test_keys()
 
-// There are few of each, so that filters match and sort keys tie.
-const goals: List<Text> = ["Hiring", "Launch", "Merger", "Support"]
-const categories: List<Text> = ["ads", "software", "travel"]
+// There are few of each, so that filters match and sort keys tie. Some differ only in case, or have
+// characters that mean something in a pattern or between quotes.
+const goals: List<Text> = ["Hiring", "Launch", "launch 2", "Merger", "Support", "Zoë's 50%"]
+const categories: List<Text> = ["ads", "software", "travel", "Travel", `a_s\`, "Été"]
+
+const patterns: List<Text> = [
+  "",
+  "%",
+  "_",
+  "A_S",
+  "%a%E%",
+  "LAUNCH",
+  "l%",
+  "50%",
+  `%\`,
+  "été",
+  "_T_",
+]
+
 const dates: List<Text> = ["2026-12-31", "2027-01-01", "2027-01-31", "2027-02-01"]
 const amounts: List<Int> = [-1_000_000_000_000, -101, 0, 1, 100, 101, 1_000_000_000_000]
 
 // A weight that's left out is 1.
 const weights: List<Int?> = [none, none, 1, 2, 3, 7, 1_000_000_000_000]
+
+// ## Spending
 
 data Goal is json.Json { id: Text, name: Text }
 data Share is json.Json { objective: Goal, cents: Int }
@@ -69,33 +87,123 @@ fn Team.spend_at_random(edit self, edit rng: random.Rng) {
   @spent.push(event)
 }
 
+// ## Filters
+
+table Field      | path: Str {
+  amount         | "amount_cents"
+  category       | "category"
+  date           | "date"
+  number         | "number"
+  id             | "id"
+  objective_name | "objective.name"
+  objective_id   | "objective.id"
+}
+
+// A field's values all have the same `text`, or the same `int`, so this orders them by the other.
+data Value is Ordered { int: Int = 0, text: Text = "" }
+
+// An event has several values of a field if it has several objectives.
+fn Field.values_in(self, event: Spent) -> List<Value> {
+  match self {
+    :amount => [Value { int: event.amount_cents }]
+    :category => [Value { text: event.category }]
+    :date => [Value { text: event.date }]
+    :number => [Value { int: event.number }]
+    :id => [Value { text: event.id }]
+    :objective_name => event.shares.map(share => Value { text: share.objective.name })
+    :objective_id => event.shares.map(share => Value { text: share.objective.id })
+  }
+}
+
+// What to compare the field with. `spent` supplies the ids.
+fn Field.candidates(self, spent: [Spent]) -> List<Value> {
+  match self {
+    :amount => amounts.map(int => Value { int })
+    :category => (categories + patterns).map(text => Value { text })
+    :date => dates.map(text => Value { text })
+    :number => [0, 1, 5, 12].map(int => Value { int })
+    :id | :objective_id => spent.flat_map(event => @values_in(event))
+    :objective_name => (goals + patterns).map(text => Value { text })
+  }
+}
+
+fn Field.write(self, value: Value) -> Text {
+  match self {
+    :amount | :number => "{value.int}"
+    :date => copy value.text
+    else => "'{value.text.replace(`\`, `\\`).replace("'", `\'`)}'"
+  }
+}
+
+table Operator | sign: Str {
+  equal        | "="
+  unequal      | "!="
+  less         | "<"
+  at_most      | "<="
+  greater      | ">"
+  at_least     | ">="
+  contains     | "contains"
+  starts_with  | "starts_with"
+  like         | "like"
+}
+
+fn Field.operators(self) -> List<Operator> {
+  is_text = self is :category | :objective_name
+  Operator.all.filter(operator => is_text or operator is not :contains | :starts_with | :like)
+}
+
+fn Operator.holds(self, stored: Value, given: Value) -> Bool {
+  (text, wanted) = (stored.text.lower_ascii(), given.text.lower_ascii())
+  match self {
+    :equal => stored == given
+    :unequal => stored != given
+    :less => stored < given
+    :at_most => stored <= given
+    :greater => stored > given
+    :at_least => stored >= given
+    :contains => text.contains(wanted)
+    :starts_with => text.starts_with(wanted)
+    :like => is_like(text.char_list(), wanted.char_list())
+  }
+}
+
+fn is_like(text: [Char], pattern: [Char]) -> Bool {
+  first = pattern.first() else return text.is_empty()
+  if first == '%' {
+    return is_like(text, pattern[1..]) or (not text.is_empty() and is_like(text[1..], pattern))
+  }
+
+  not text.is_empty() and (first == '_' or first == text[0]) and is_like(text[1..], pattern[1..])
+}
+
 type Condition =
-  | for_goal(Text)
-  | in_category(Text)
-  | between(Text, Text)
-  | at_least(Int)
+  | compare(Field, Operator, Value)
+  | one_of(Field, List<Value>)
   | unless(Condition)
   | both(Condition, Condition)
   | either(Condition, Condition)
 
-fn random_condition(edit rng: random.Rng, depth: Int) -> Condition {
-  match rng.below(if depth == 0 { 4 } else { 8 }) {
-    0 => :for_goal(pick(edit rng, goals))
-    1 => :in_category(pick(edit rng, categories))
-    2 => :between(pick(edit rng, dates), pick(edit rng, dates))
-    3 => :at_least(pick(edit rng, amounts))
-    4 => :unless(random_condition(edit rng, depth - 1))
-    5 => :both(random_condition(edit rng, depth - 1), random_condition(edit rng, depth - 1))
-    else => :either(random_condition(edit rng, depth - 1), random_condition(edit rng, depth - 1))
+fn random_condition(edit rng: random.Rng, spent: [Spent], depth: Int) -> Condition {
+  field = pick(edit rng, Field.all)
+  values = List.filled_by(1 + rng.below(3), _ => pick(edit rng, field.candidates(spent)))
+  if depth == 0 or rng.below(2) == 0 {
+    if rng.below(5) == 0 { return :one_of(field, values) }
+    return :compare(field, pick(edit rng, field.operators()), values[0])
+  }
+
+  first = random_condition(edit rng, spent, depth - 1)
+  match rng.below(4) {
+    0 => :unless(first)
+    1 => :both(first, random_condition(edit rng, spent, depth - 1))
+    else => :either(first, random_condition(edit rng, spent, depth - 1))
   }
 }
 
 fn Condition.filter(self) -> Text {
   match self {
-    :for_goal(goal) => "objective.name = '{goal}'"
-    :in_category(category) => "category = '{category}'"
-    :between(first, last) => "(date >= {first} and date <= {last})"
-    :at_least(cents) => "amount_cents >= {cents}"
+    :compare(field, operator, value) => "{field.path} {operator.sign} {field.write(value)}"
+    :one_of(field, values) =>
+      "{field.path} in ({values.map(value => field.write(value)).join(", ")})"
     :unless(inner) => "not ({inner.filter()})"
     :both(a, b) => "({a.filter()} and {b.filter()})"
     :either(a, b) => "({a.filter()} or {b.filter()})"
@@ -104,15 +212,16 @@ fn Condition.filter(self) -> Text {
 
 fn Condition.holds(self, event: Spent) -> Bool {
   match self {
-    :for_goal(goal) => event.shares.any(share => share.objective.name == goal)
-    :in_category(category) => event.category == category
-    :between(first, last) => first <= event.date <= last
-    :at_least(cents) => event.amount_cents >= cents
+    :compare(field, operator, given) =>
+      field.values_in(event).any(stored => operator.holds(stored, given))
+    :one_of(field, given) => field.values_in(event).any(stored => given.has(stored))
     :unless(inner) => not inner.holds(event)
     :both(a, b) => a.holds(event) and b.holds(event)
     :either(a, b) => a.holds(event) or b.holds(event)
   }
 }
+
+// ## Sort orders
 
 table Order    | sort: Str {
   newest       | ""
@@ -132,6 +241,8 @@ fn expected(spent: [Spent], condition: Condition, order: Order) -> List<Spent> {
     )
   }
 }
+
+// ## Comparing the server with the model
 
 data Page is json.Json { items: List<Spent>, total_cents: Int, next: Text? }
 
@@ -160,17 +271,44 @@ fn sheet_lines(event: Spent) -> List<List<Text>> {
   ])
 }
 
+// Ann's and Bo's teams each have an objective named Launch.
+fn two_teams() -> (Team, Team) {
+  (Team("ann", goals.filter(goal => goal != "Merger")), Team("bo", ["Merger", "Launch"]))
+}
+
+test "each comparison of each field agrees with the model" {
+  set_time_limit(5m)
+  var rng = random.new(1)
+  with_server(() => {
+    var (ann, bo) = two_teams()
+    for _ in 0..12 { ann.spend_at_random(edit rng) }
+    bo.spend_at_random(edit rng)
+
+    for field in Field.all {
+      for value in field.candidates(ann.spent[..1] + bo.spent) {
+        comparisons = field.operators().map(operator => Condition.compare(field, operator, value))
+        among = Condition.one_of(field, [field.values_in(ann.spent[1])[0], value])
+        for condition in comparisons + [among] {
+          expect events_at(ann.lead, search_path(condition.filter(), "number"))
+            == ann.spent.filter(event => condition.holds(event))
+        }
+      }
+    }
+  })
+}
+
 test "searches, views and spreadsheets agree with the model, as two teams go on spending" {
   set_time_limit(5m)
   var rng = random.new(each(1, 2, 3))
   with_server(() => {
-    var ann = Team("ann", ["Launch", "Support", "Hiring"]), bo = Team("bo", ["Merger", "Launch"])
+    var (ann, bo) = two_teams()
     var saved = List<(Text, Condition, Order, List<Spent>)>()
     for round in 0..20 {
       ann.spend_at_random(edit rng)
       bo.spend_at_random(edit rng)
 
-      (condition, order) = (random_condition(edit rng, 2), pick(edit rng, Order.all))
+      (condition, order) =
+        (random_condition(edit rng, ann.spent + bo.spent, 2), pick(edit rng, Order.all))
       matching = expected(ann.spent, condition, order)
       path = search_path(condition.filter(), order.sort)
       expect events_at(ann.lead, path, limit: 1 + rng.below(5)) == matching
