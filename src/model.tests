@@ -223,23 +223,46 @@ fn Condition.holds(self, event: Spent) -> Bool {
 
 // ## Sort orders
 
-table Order    | sort: Str {
-  newest       | ""
-  largest      | "-amount_cents,number"
-  by_category  | "category,date,number"
-  by_objective | "objective.name,number"
+data SortKey { field: Field, is_descending: Bool }
+
+fn all_keys() -> List<SortKey> {
+  Field.all.flat_map(field => [false, true].map(is_descending => SortKey { field, is_descending }))
 }
 
-fn expected(spent: [Spent], condition: Condition, order: Order) -> List<Spent> {
-  matching = spent.filter(event => condition.holds(event))
-  match order {
-    :newest => matching.sorted_by(event => event.date[..]).reversed()
-    :largest => matching.sorted_by(event => -event.amount_cents)
-    :by_category => matching.sorted_by(event => (event.category[..], event.date[..]))
-    :by_objective => matching.sorted_by(
-      event => copy event.shares.map(share => copy share.objective.name).sorted()[0]
-    )
+fn random_order(edit rng: random.Rng) -> List<SortKey> {
+  List.filled_by(rng.below(4), _ => pick(edit rng, all_keys()))
+}
+
+fn sort_text(order: [SortKey]) -> Text {
+  order.map(key => "{if key.is_descending { "-" } else { "" }}{key.field.path}").join(",")
+}
+
+// A split event sorts by whichever of its objectives comes first in the key's direction.
+fn SortKey.value_in(self, event: Spent) -> Value {
+  values = @field.values_in(event).sorted()
+  if @is_descending { values[values.size - 1] } else { values[0] }
+}
+
+// With no keys, the newest come first. Ties go by number, in the last key's direction.
+fn comes_first(a: Spent, b: Spent, order: [SortKey]) -> Bool {
+  last = order.last() else return (a.date[..], a.number) > (b.date[..], b.number)
+  for key in order {
+    (ours, theirs) = (key.value_in(a), key.value_in(b))
+    if ours != theirs {
+      return if key.is_descending { ours > theirs } else { ours < theirs }
+    }
   }
+
+  if last.is_descending { a.number > b.number } else { a.number < b.number }
+}
+
+fn in_order(take events: List<Spent>, order: [SortKey]) -> List<Spent> {
+  events.sort_with((a, b) => comes_first(a, b, order))
+  events
+}
+
+fn expected(spent: [Spent], condition: Condition, order: [SortKey]) -> List<Spent> {
+  in_order(spent.filter(event => condition.holds(event)), order)
 }
 
 // ## Comparing the server with the model
@@ -297,23 +320,42 @@ test "each comparison of each field agrees with the model" {
   })
 }
 
+test "each sort key, alone or followed by another, agrees with the model across pages" {
+  set_time_limit(5m)
+  var rng = random.new(2)
+  with_server(() => {
+    var (ann, bo) = two_teams()
+    for _ in 0..12 { ann.spend_at_random(edit rng) }
+    bo.spend_at_random(edit rng)
+
+    for first in all_keys() {
+      expect events_at(ann.lead, search_path("", sort_text([first])), limit: 1)
+        == in_order(ann.spent, [first])
+      for second in all_keys() {
+        expect events_at(ann.lead, search_path("", sort_text([first, second])), limit: 5)
+          == in_order(ann.spent, [first, second])
+      }
+    }
+  })
+}
+
 test "searches, views and spreadsheets agree with the model, as two teams go on spending" {
   set_time_limit(5m)
   var rng = random.new(each(1, 2, 3))
   with_server(() => {
     var (ann, bo) = two_teams()
-    var saved = List<(Text, Condition, Order, List<Spent>)>()
+    var saved = List<(Text, Condition, List<SortKey>, List<Spent>)>()
     for round in 0..20 {
       ann.spend_at_random(edit rng)
       bo.spend_at_random(edit rng)
 
       (condition, order) =
-        (random_condition(edit rng, ann.spent + bo.spent, 2), pick(edit rng, Order.all))
+        (random_condition(edit rng, ann.spent + bo.spent, 2), random_order(edit rng))
       matching = expected(ann.spent, condition, order)
-      path = search_path(condition.filter(), order.sort)
+      path = search_path(condition.filter(), sort_text(order))
       expect events_at(ann.lead, path, limit: 1 + rng.below(5)) == matching
 
-      view = new_view(ann.lead, "View {round}", condition.filter(), order.sort)
+      view = new_view(ann.lead, "View {round}", condition.filter(), sort_text(order))
       saved.push(("/views/{view.text_at("id")}/events", condition, order, matching))
     }
 
