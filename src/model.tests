@@ -4,6 +4,7 @@ import json
 import keys
 import random
 import server/scenarios { TestClient }
+import ./paging { max_page_size }
 import ./scenes {
   Part, new_lead, new_objective, new_view, search_path, spend_in_parts, with_server,
 }
@@ -284,6 +285,13 @@ fn events_at(lead: TestClient, path: Str, limit: Int = 200) -> List<Spent> {
   }
 }
 
+// Returns a spreadsheet's lines, without its header.
+fn lines_at(lead: TestClient, path: Str) -> List<List<Text>> {
+  download = lead.get(path)
+  expect download.status() == 200
+  copy csv.rows(download.body, ',')[1..]
+}
+
 fn sheet_lines(event: Spent) -> List<List<Text>> {
   event.shares.map(share => [
     "{event.number}",
@@ -361,14 +369,43 @@ test "searches, views and spreadsheets agree with the model, as two teams go on 
 
     for (path, condition, order, matched) in saved {
       expect events_at(ann.lead, path, limit: 4) == matched
-      expect csv.rows(ann.lead.get("{path}.csv").body, ',')[1..] == matched.flat_map(sheet_lines)
-      expect events_at(ann.lead, "{path}?include_new=true") == expected(ann.spent, condition, order)
+      expect lines_at(ann.lead, "{path}.csv") == matched.flat_map(sheet_lines)
+
+      with_new = expected(ann.spent, condition, order)
+      expect events_at(ann.lead, "{path}?include_new=true") == with_new
+      expect lines_at(ann.lead, "{path}.csv?include_new=true") == with_new.flat_map(sheet_lines)
     }
 
     for team in [ann, bo] {
       for event in team.spent {
         expect json.decode<Spent>(team.lead.get("/events/{event.id}").body) == event
       }
+    }
+  })
+}
+
+test "a view of several batches agrees with the model, wherever its last batch ends" {
+  set_time_limit(5m)
+  var rng = random.new(4)
+  with_server(() => {
+    var (ann, bo) = two_teams()
+    var saved = List<(Text, List<Spent>)>()
+    batch = max_page_size
+    for size in [batch - 1, batch, batch + 1, 2 * batch, 2 * batch + 1] {
+      while ann.spent.size < size { ann.spend_at_random(edit rng) }
+      bo.spend_at_random(edit rng)
+
+      // Sorting by objective leaves long runs of ties, which cross from one batch to the next.
+      by_objective = SortKey { field: :objective_name, is_descending: true }
+      for at, order in [[by_objective], random_order(edit rng)] {
+        view = new_view(ann.lead, "View {size}.{at}", "", sort_text(order))
+        saved.push(("/views/{view.text_at("id")}/events", in_order(ann.spent, order)))
+      }
+    }
+
+    for (path, matched) in saved {
+      expect events_at(ann.lead, path) == matched
+      expect lines_at(ann.lead, "{path}.csv") == matched.flat_map(sheet_lines)
     }
   })
 }

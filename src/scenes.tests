@@ -81,6 +81,8 @@ fn refusal_of(statement: Sql) -> error.Error? {
   none
 }
 
+pub fn send_sql(statement: Sql) { expect refusal_of(statement) is none }
+
 pub fn breaks_rule(rule: Str, statement: Sql) -> Bool {
   refusal = refusal_of(statement) else return false
   expect refusal.cause is :rejected and refusal.operator_message().contains(rule)

@@ -1,6 +1,8 @@
 import keys
 import server/scenarios { Reply }
-import ./scenes { new_lead, new_member, new_objective, new_team, new_view, spend, with_server }
+import ./scenes {
+  new_lead, new_member, new_objective, new_team, new_view, send_sql, spend, with_server,
+}
 
 with scenarios
 with Keys, keys.KeyChecks = scenes.test_keys()
@@ -65,6 +67,48 @@ test "a download is whole or fails, whatever goes wrong" {
     whole = ann.get(path).body
     download = simulate(() => ann.get(path))
     if download.end is :status(200) { expect download.body == whole }
+  })
+}
+
+// Gives the only team events 1 to `count`, much faster than requests would. Each has as many cents
+// as its number, all for the only objective.
+fn insert_events(count: Int, category: Str) {
+  send_sql("""
+    with added as (
+      insert into event (team_id, number, date, category, amount_cents)
+      select team.id, number, '2027-01-01', {category}, number
+      from team, generate_series(1, {count}::bigint) number returning *)
+    insert into share select added.team_id, added.id, 0, objective.id, amount_cents from added, objective
+    """)
+}
+
+test "a download that fails after some of it was sent doesn't look whole" {
+  set_time_limit(5m)
+  with_server(() => {
+    // With these names, the first batch is over the 64 KB that the server holds back.
+    longest_name = "💶".repeat(100)
+    ann = new_lead("ann")
+    _ = new_objective(ann, longest_name)
+    insert_events(max_page_size + 1, longest_name)
+    path = "/views/{new_view(ann, "All", "").text_at("id")}/events.csv"
+    download = simulate(() => ann.get(path))
+    if download.end is :status(200) { expect cells(download).size == max_page_size + 1 }
+  })
+}
+
+test "a download has every event once, even if listing their numbers takes several batches" {
+  set_time_limit(5m)
+  with_server(() => {
+    ann = new_lead("ann")
+    _ = new_objective(ann, "Launch")
+    count = 10_000  // The database sends about 64 KB of numbers at a time.
+    insert_events(count, "travel")
+    id = new_view(ann, "All", "", "amount_cents").text_at("id")
+    lines = cells(ann.get("/views/{id}/events.csv"))
+    expect lines.size == count
+    for at, line in lines {
+      expect line == ["{at + 1}", "2027-01-01", "travel", "Launch", "{at + 1}"]
+    }
   })
 }
 
