@@ -27,5 +27,5 @@
 - A view belongs to the member who saved it, and is deleted with them. It can't be edited. Its filter and its sort order each have at most 10,000 bytes, and one that isn't valid is refused when it's saved.
 - A spreadsheet is CSV, with a line for each share, in cents. Text that a spreadsheet would run as a formula, or read as a number, gets a ' before it. A download has 30 minutes.
 - The admin's token reads no spending, but can issue any member's token. A new token ends the member's last one.
-- An idempotency key is remembered for a day.
+- An idempotency key belongs to the member who sent it, and is remembered for a day. Another request under it gets 409, unless the first was refused.
 - Members are trusted not to flood the service, so there's no quota or rate limit.

@@ -1,10 +1,10 @@
 import keys
 import tasks
-import server/scenarios
+import server/scenarios { kill, move_clock, start, wait }
 import server/test_db
 import ./scenes {
-  Part, ints_in, breaks_rule, new_lead, new_member, new_objective, new_team, spend, spend_in_parts,
-  with_server,
+  Part, admin, ints_in, breaks_rule, new_lead, new_member, new_objective, new_team, spend,
+  spend_in_parts, with_server, with_token,
 }
 
 with scenarios
@@ -98,6 +98,57 @@ test "a retry doesn't record the spending twice, whatever failed" {
     _ = simulate(() => spend(retrying, 101, ids))
     expect ints_in(spend(retrying, 101, ids), "shares", "cents") == [51, 50]
     expect stored_events() == 1
+  })
+}
+
+test "retries that race the first request record the spending once, and all get its reply" {
+  set_time_limit(5m)
+  with_server(() => {
+    ann = new_lead("ann")
+    launch = new_objective(ann, "Launch")
+    retrying = ann.with_header("idempotency-key", "invoice 7")
+    replies = simulate(only: [], () => tasks.map_index(3, _ => spend(retrying, 101, [launch])))
+    expect replies.all(reply => reply.status() == 201 and reply.body == replies[0].body)
+    expect stored_events() == 1
+  })
+}
+
+test "a key is remembered for a day, through a restart and a new token" {
+  with_server(() => {
+    ann = new_member(new_team("Growth"), "ann")
+    launch = new_objective(ann.client, "Launch")
+    first = spend(ann.client.with_header("idempotency-key", "invoice 7"), 101, [launch])
+
+    kill()
+    start([])
+    move_clock(23h + 55m)
+    wait(2s)
+    token = admin().post("/members/{ann.id}/token", "").text_at("token")
+    retrying = with_token("ann", token).with_header("idempotency-key", "invoice 7")
+    expect spend(retrying, 101, [launch]).body == first.body
+    expect stored_events() == 1
+  })
+}
+
+test "a key only stands for one member's one request" {
+  with_server(() => {
+    team = new_team("Growth")
+    (ann, bo) = (new_member(team, "ann").client, new_member(team, "bo").client)
+    launch = new_objective(ann, "Launch")
+    retrying = ann.with_header("idempotency-key", "invoice 7")
+    expect spend(retrying, 101, []).status() == 400  // A refusal doesn't use up the key.
+    expect spend(retrying, 101, [launch]).int_at("number") == 1
+
+    reused = spend(retrying, 102, [launch])
+    expect reused.status() == 409 and reused.text_at("code") == "key_reused"
+
+    // The same spending is new if it has another key or none, or comes from another member.
+    senders = [
+      ann.with_header("idempotency-key", "invoice 8"),
+      ann,
+      bo.with_header("idempotency-key", "invoice 7"),
+    ]
+    expect senders.map(sender => spend(sender, 101, [launch]).int_at("number")) == [2, 3, 4]
   })
 }
 
