@@ -1,6 +1,7 @@
 // These find each route by themselves, including any that's added later.
 import keys
 import server/access_test { Customer }
+import server/request_search
 import server/scenarios
 import server/two_worlds
 import ./scenes {
@@ -34,6 +35,11 @@ fn set_up_team(name: Str) -> Customer {
 test "each route keeps teams apart" {
   set_time_limit(5m)
   access_test.run(with_server, set_up_team)
+}
+
+test "no request gets a 500, or breaks one of the database's rules" (seed: request_search.Seed) {
+  set_time_limit(5m)
+  request_search.run(with_server, seed, set_up_team, requests: 250)
 }
 
 test "a team can't tell that another has spent on a new objective" {
