@@ -60,17 +60,28 @@ An amount is split in proportion to the weights. To give exact shares, use their
 **A sort order** is a list of those fields, as in `category,-amount_cents`, where a minus means descending. The default is `-date,-number`.
 
 ## What's proved, and what isn't
+A proof sees which statements are sent to Postgres, but not what they do there. So each one below stops at the SQL, and the database's rules and the tests take over.
+
 **Proved**
-- Splitting an amount gives shares that add up to it. Each but the first is its proportion, rounded toward zero, and the first takes the rest. No share has the opposite sign to the amount, or is larger than it. Saving each share with the right objective is only tested.
-- A page's total is the sum of the amounts of the events on it, and is small enough for JavaScript to read exactly. Finding those events and writing the JSON are only tested.
-- The spreadsheet lines that are made for an event add up to its amount. That each of a view's events is written once is only tested.
+- A request is only let in as a member if it signed in as one, and only the caller's own membership is looked up. Finding whose token it is, and which team they're in, is only tested.
+- Splitting an amount gives shares that add up to it. Each but the first is its proportion, rounded toward zero, and the first takes the rest. No share has the opposite sign to the amount, or is larger than it.
+- The shares that are sent to the database for a new event are that split, each with its own objective and its place in the list. An event that's read has just the shares that the database returned for it, in that order. That the query returns them all, as they were listed, is only tested.
+- A page has just the events that its query found, and its total is the sum of their amounts. That's small enough for JavaScript to read exactly. Finding those events and writing the JSON are only tested.
+- The number of a team's latest event is only read in the transaction that let the member in, with the team's lock left on. That a new event or view is saved with the right number is only tested, apart from the database's rules below.
+- The spreadsheet lines that are made for an event are one for each share, with its objective and its cents, and add up to its amount. That each of a view's events is written once is only tested.
+
+**Checked by the compiler**
+- A statement can only reach events, shares, objectives or views through the team that its caller was let into, and the admin's statements only reach teams and members. Code that tries another way doesn't compile. This trusts src/access.stet to sign callers in and say whose each table's rows are, and the library to add the team's condition. It isn't proved that no reply depends on another team's data.
 
 **Checked at run time**
 - The database refuses an event whose shares don't add up, and a share of another team's objective. Each event's sum is checked again when it's read.
-- The database refuses to change an event, a share or an objective, or to delete a share. Saved views rely on that.
+- The database refuses to change or delete an event, a share or an objective, or to add a share to an event that's already recorded.
+- The database refuses to change a saved view, to save one that covers events yet to come, or to give an event any number but the team's next. With the rules above, that leaves no write that changes the events which a view looks at. That its filter goes on meaning the same is only tested.
 
 **Tested**
-- No route, filter or sort order shows or changes another team's data. A statement that names a table without going through src/access.stet doesn't compile. How long a search takes isn't hidden, and can depend on other teams' data.
-- Random searches, saved views and spreadsheets agree with a plain model, while more events are recorded.
-- A retry under the same `Idempotency-Key` records one event, despite crashes and lost replies.
+- No route, filter or sort order shows or changes another team's data. A team gets the same replies whatever objectives, events, names and idempotency keys another has. The admin's replies don't depend on spending, and nobody's depend on someone else's views. How long a search takes isn't hidden, and can depend on other teams' data.
+- Searches, saved views and spreadsheets agree with a plain model, down to each share of an unequal split. That covers each comparison of each field, each pair of sort keys, random mixes of them while more events are recorded, and views of several batches.
+- A download of 10,000 events has each once, and one that fails partway doesn't look whole.
+- A retry under the same `Idempotency-Key` records one event, despite crashes, lost replies, a race with the first request, or nearly a day's delay.
 - Members can record events and save views at once, and two copies of the server can record the largest events at once.
+- Thousands of generated requests get no 500.
