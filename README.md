@@ -76,10 +76,10 @@ A proof sees which statements are sent to Postgres, but not what they do there. 
 **Checked at run time**
 - The database refuses an event whose shares don't add up, and a share of another team's objective. Each event's sum is checked again when it's read.
 - The database refuses to change or delete an event, a share or an objective, or to add a share to an event that's already recorded.
-- The database refuses to change a saved view, to save one that covers events yet to come, or to give an event any number but the team's next. With the rules above, that leaves no write that changes the events which a view looks at. That its filter goes on meaning the same is only tested.
+- The database refuses to change or replace a saved view, to save one that covers events yet to come, or to give an event any number but the team's next. With the rules above, that means the events which a view looks at can't change while it exists. That its filter goes on meaning the same is only tested.
 
 **Tested**
-- No route, filter or sort order shows or changes another team's data. A team gets the same replies whatever objectives, events, names and idempotency keys another has. The admin's replies don't depend on spending, and nobody's depend on someone else's views. How long a search takes isn't hidden, and can depend on other teams' data.
+- No route, filter or sort order shows or changes another team's data. A team gets the same replies whatever objectives, events, names and idempotency keys another has. The admin's replies don't depend on what an event holds, and nobody's depend on someone else's views. How long a search takes isn't hidden, and can depend on other teams' data.
 - Searches, saved views and spreadsheets agree with a plain model, down to each share of an unequal split. That covers each comparison of each field, each pair of sort keys, random mixes of them while more events are recorded, and views of several batches.
 - A download of 10,000 events has each once, and one that fails partway doesn't look whole.
 - A retry under the same `Idempotency-Key` records one event, despite crashes, lost replies, a race with the first request, or nearly a day's delay.

@@ -139,5 +139,10 @@ pub Migrations is db.Schema {
         """,
     ),
     db_rules.on_update("view_never_changes", "saved_view", "false"),
+    db_rules.on_delete(
+      "view_is_not_replaced",
+      "saved_view",
+      "not exists (select 1 from saved_view where id = old.id)",
+    ),
   ]
 }

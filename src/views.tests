@@ -224,6 +224,13 @@ test "the database refuses to change a view, or to save one that covers events y
     expect breaks_rule("view_never_changes", "update saved_view set last_event_number = 1")
     expect breaks_rule("view_never_changes", "update saved_view set filter = 'false'")
     expect breaks_rule(
+      "view_is_not_replaced",
+      """
+        with gone as (delete from saved_view returning *)
+        insert into saved_view select id, team_id, member_id, name, filter, sort, 1 from gone
+        """,
+    )
+    expect breaks_rule(
       "view_covers_only_the_past",
       """
         insert into saved_view (team_id, member_id, name, filter, sort, last_event_number)
