@@ -1,6 +1,9 @@
 import keys
-import server/scenarios { anonymous }
-import ./scenes { Person, new_member, new_team, admin, named, new_lead, with_server }
+import tasks
+import server/scenarios { TestClient, anonymous, set_peer, wait }
+import ./scenes {
+  Person, new_member, new_team, admin, named, new_lead, new_objective, spend, with_server,
+}
 
 with scenarios
 with Keys, keys.KeyChecks = scenes.test_keys()
@@ -62,5 +65,36 @@ test "a token stops working when it's replaced, or its member is removed" {
     expect bo.client.get("/team").status() == 200
     expect admin().delete("/members/{bo.id}").status() == 204
     expect bo.client.get("/team").status() == 401
+  })
+}
+
+// With a slow database, these writes take turns at the team's lock for about ten seconds.
+fn keep_team_busy(lead: TestClient) {
+  set_peer("sql", :slow(200ms))
+  statuses = tasks.map_index(9, at => lead.post("/objectives", named("Busy {at}")).status())
+  expect statuses.all(status => status == 201)
+}
+
+test "a token that's replaced while its request waits for the team's lock records nothing" {
+  with_server(() => {
+    team = new_team("Growth")
+    (ann, bo) = (new_member(team, "ann"), new_member(team, "bo").client)
+    launch = new_objective(bo, "Launch")
+    (_, (reply, answered_at), replaced_at) = tasks.all(
+      () => keep_team_busy(bo),
+      () => {
+        wait(2s)
+        (spend(ann.client, 666, [launch]), Clock.now())
+      },
+      () => {
+        wait(5s)
+        expect admin().post("/members/{ann.id}/token", "").status() == 201
+        Clock.now()
+      },
+    )
+
+    expect replaced_at + 1s < answered_at
+    expect reply.status() == 401
+    expect bo.get("/events").int_at("items.size") == 0
   })
 }
