@@ -1,8 +1,9 @@
 import keys
 import tasks
 import server/scenarios { TestClient, anonymous, set_peer, wait }
+import server/test_db
 import ./scenes {
-  Person, new_member, new_team, admin, named, new_lead, new_objective, spend, with_server,
+  Person, new_member, new_team, admin, named, new_lead, new_objective, new_view, spend, with_server,
 }
 
 with scenarios
@@ -96,5 +97,46 @@ test "a token that's replaced while its request waits for the team's lock record
     expect replaced_at + 1s < answered_at
     expect reply.status() == 401
     expect bo.get("/events").int_at("items.size") == 0
+  })
+}
+
+// All that members have written, apart from what kept their team busy.
+fn written() -> List<List<Text?>> {
+  test_db.rows("""
+    select id from objective where name not like 'Busy %'
+    union select id from event union select id from saved_view order by id
+    """)
+}
+
+test "once the admin has ended a member's access, no write that they'd begun is saved" {
+  set_time_limit(5m)
+  (method, ending) = each(("POST", "/token"), ("DELETE", ""))
+  waits_for_team = each(false, true)  // Otherwise it waits for the rest of its own body.
+  with_server(() => {
+    team = new_team("Growth")
+    (ann, bo) = (new_member(team, "ann"), new_member(team, "bo").client)
+    launch = new_objective(bo, "Launch")
+    view = new_view(ann.client, "Old", "").text_at("id")
+    late = ann.client.with_slow_body(if waits_for_team { 0s } else { 500ms })
+    (_, replies, when_ended) = tasks.all(
+      () => if waits_for_team { keep_team_busy(bo) },
+      () => {
+        wait(2s)
+        tasks.map_index(4, at => match at {
+          0 => late.post("/objectives", named("Hiring"))
+          1 => spend(late, 666, [launch])
+          2 => new_view(late, "New", "")
+          else => late.call("DELETE", "/views/{view}", "\{}")
+        })
+      },
+      () => {
+        wait(if waits_for_team { 5s } else { 2.2s })
+        expect admin().call(method, "/members/{ann.id}{ending}", "").status() is 201 | 204
+        written()
+      },
+    )
+
+    expect written() == when_ended
+    expect replies.map(reply => reply.status()) == [401, 401, 401, 401]
   })
 }
