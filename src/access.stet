@@ -18,36 +18,46 @@ import server/verbs
 // In order of rank, since the library knows a role by its number.
 pub type Role = member | admin
 
+// Who signed in, and with which token. The admin's isn't stored, so has no hash.
+pub type Bearer { id: Text, token_hash: [u8; 32]? = none }
+
 // The admin sets up teams and their members. The library calls that role staff.
-pub type Admin = Staff<Text>
+pub type Admin = Staff<Bearer>
 
 data TokenOwner is sql.Row { id: Uuid }
 
 // The admin's token is a setting. A member's is stored, as its hash.
-pub fn sign_in(request: http.SignInRequest, admin_token: keys.Key) -> auth.SignIn<Text> {
+pub fn sign_in(request: http.SignInRequest, admin_token: keys.Key) -> auth.SignIn<Bearer> {
   proof = auth.verify_key("ADMIN_TOKEN", request.bearer(), admin_token) catch e {
     return auth.key_unavailable(e)
   }
 
   if proof is not none {
-    return auth.by_proof_lookup(proof, _ => :found("admin", Int(Role.admin)))
+    admin = Bearer { id: "admin" }
+    return auth.by_proof_lookup_with_id(proof, _ => :found(admin, Int(Role.admin)), account_id)
   }
 
-  auth.by_hash(request.bearer(), hash => {
-    owner = Members.whole().find_by_token<TokenOwner>("token_hash", hash) else return :unknown
-    :found("{owner.id}", Int(Role.member))
-  })
+  auth.by_hash_with_id(request.bearer(), find_member, account_id)
 }
+
+fn find_member(take hash: [u8; 32]) -> auth.LookupResult<Bearer> {
+  owner = Members.whole().find_by_token<TokenOwner>("token_hash", hash) else return :unknown
+  :found(Bearer { id: "{owner.id}", token_hash: hash }, Int(Role.member))
+}
+
+fn account_id(caller: Bearer) -> Text { copy caller.id }
+
+data Membership is sql.Row { token_hash: [u8; 32]? }
 
 // One of a team's finance staff or leads. The fields are private, so a handler can reach only what
 // the functions below give it.
 pub check Member { team: owned.TenantOf<Teams>, person: auth.Owner }
 
-pub Member is verbs.Caller<Text> {
+pub Member is verbs.Caller<Bearer> {
   checks = ["member"]
 
   // In a change, `admit_in` locks the team, so that each team's writes take turns.
-  fn admit(take by: SignedIn<Text>, _given: (), edit tx: Tx) -> Member {
+  fn admit(take by: SignedIn<Bearer>, _given: (), edit tx: Tx) -> Member {
     // Only someone who signed in as a member is let in, and only as themselves.
     claim if succeeds { by.role == Int(Role.member) and is_caller(result.person, by) }
 
@@ -58,17 +68,38 @@ pub Member is verbs.Caller<Text> {
 
     claim if succeeds { tables.Admits.admit_in returned _ }
 
+    // The token that they signed in with is still theirs, after any wait for that lock.
+    claim if succeeds {
+      any enter_team(_, _) returned (_, membership) {
+        membership.token_hash is not none and membership.token_hash == by.id.token_hash
+      }
+    }
+
     if by.role != Int(Role.member) { fail error.forbidden("the admin isn't in any team") }
 
     person = by.owner()
-    team_id = error.found(tx.one<Text>("select team_id from {Members.rows_naming(person)}"))
-    (team, _) = Members.admit_in(edit tx, person, team_id)
+    (team, membership) = enter_team(edit tx, person) catch error.Error { status: 404, .. } {
+      fail token_ended()
+    }
+
+    current = membership.token_hash else fail token_ended()
+    if by.id.token_hash != current { fail token_ended() }
+
     Member { team, person }
   }
 }
 
-spec fn is_caller(person: auth.Owner, by: SignedIn<Text>) -> Bool {
-  any http.SignedIn<Text>.owner(caller) returned owner {
+// In a change, the membership stays as it's returned until the commit.
+fn enter_team(edit tx: Tx, person: auth.Owner) -> (owned.TenantOf<Teams>, Membership) {
+  team_id = error.found(tx.one<Text>("select team_id from {Members.rows_naming(person)}"))
+  Members.admit_in(edit tx, person, team_id)
+}
+
+// The token was replaced, or its member removed, after the request signed in.
+fn token_ended() -> error.Error { error.new(401, "your token no longer works") }
+
+spec fn is_caller(person: auth.Owner, by: SignedIn<Bearer>) -> Bool {
+  any http.SignedIn<Bearer>.owner(caller) returned owner {
     identical(caller, by) and identical(owner, person)
   }
 }
@@ -104,7 +135,10 @@ Members is tables.OfTenant {
   tenant_column = "team_id"
 }
 
-Members is tables.Admits { member_column = "id" }
+Members is tables.Admits {
+  Row = Membership
+  member_column = "id"
+}
 
 pub Members is row_ids.Table {
   Key = Uuid

@@ -8,12 +8,12 @@ import server/http { Created }
 import server/row
 import server/row_ids { Id }
 import server/verbs { Verbs }
-import ./access { Events, Member, Objectives, Shares }
+import ./access { Bearer, Events, Member, Objectives, Shares }
 import ./money { Cents, Weight, max_shares }
 import ./name { Name }
 import ./objectives { Objective }
 
-pub fn add_routes(edit router: http.Router<Text>) {
+pub fn add_routes(edit router: http.Router<Bearer>) {
   router.change("POST /events", record_event)
   router.query("GET /events/:id", show_event)
 }

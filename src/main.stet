@@ -10,7 +10,7 @@ import server/config
 import server/db { Db }
 import server/http
 import server/tables
-import ./access { Role }
+import ./access { Bearer, Role }
 import ./database
 import ./events
 import ./objectives
@@ -45,7 +45,7 @@ claim before events.last_number(_, member) inside db.change {
   any access.Member.admit(_, _, _) returned admitted { identical(admitted, member) }
 }
 
-fn add_routes(edit router: http.Router<Text>) {
+fn add_routes(edit router: http.Router<Bearer>) {
   teams.add_routes(edit router)
   objectives.add_routes(edit router)
   events.add_routes(edit router)

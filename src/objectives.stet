@@ -6,11 +6,11 @@ import server/db { Page, Tx }
 import server/http { Created }
 import server/row_ids { Id }
 import server/verbs { Verbs }
-import ./access { Member, Objectives }
+import ./access { Bearer, Member, Objectives }
 import ./name { Name }
 import ./paging { Paging }
 
-pub fn add_routes(edit router: http.Router<Text>) {
+pub fn add_routes(edit router: http.Router<Bearer>) {
   router.change("POST /objectives", add_objective)
   router.query("GET /objectives", list_objectives)
 }

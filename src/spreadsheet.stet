@@ -7,13 +7,13 @@ import server/http
 import server/row_ids { Id }
 import server/sheets
 import server/verbs { Verbs }
-import ./access { Member, Views }
+import ./access { Bearer, Member, Views }
 import ./events { Event }
 import ./money { Cents }
 import ./paging { max_page_size }
 import ./views { Scope }
 
-pub fn add_routes(edit router: http.Router<Text>) {
+pub fn add_routes(edit router: http.Router<Bearer>) {
   router.with(http.Options { time_limit: 30m }, group => {
     group.stream("GET /views/:id/events.csv", download_view)
   })

@@ -8,11 +8,11 @@ import server/http { Created }
 import server/row
 import server/row_ids { Id }
 import server/verbs { Verbs }
-import ./access { Admin, Member, Members, Teams }
+import ./access { Admin, Bearer, Member, Members, Teams }
 import ./name { Name }
 import ./paging { Paging }
 
-pub fn add_routes(edit router: http.Router<Text>) {
+pub fn add_routes(edit router: http.Router<Bearer>) {
   router.change("POST /teams", add_team)
   router.read("GET /teams", list_teams)
   router.change("POST /teams/:team_id/members", add_member)

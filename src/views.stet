@@ -7,13 +7,13 @@ import server/db_query
 import server/http { Created }
 import server/row_ids { Id }
 import server/verbs { Verbs }
-import ./access { Member, Views }
+import ./access { Bearer, Member, Views }
 import ./events { EventRow }
 import ./name { Name }
 import ./paging { Paging }
 import ./search { EventPage, Search }
 
-pub fn add_routes(edit router: http.Router<Text>) {
+pub fn add_routes(edit router: http.Router<Bearer>) {
   router.change("POST /views", save_view)
   router.query("GET /views", list_views)
   router.query("GET /views/:id", find_view)
