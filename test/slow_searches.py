@@ -1,0 +1,86 @@
+#!/usr/bin/env python3
+"""Checks that one team's slow searches don't hold up another team. A scene's statements take no
+time, so this needs the built server."""
+import http.client
+import json
+import os
+import secrets
+import subprocess
+import time
+import urllib.parse
+
+ADMIN_TOKEN = secrets.token_hex(16)
+CONNECTIONS = 16  # to the database
+PROMPTLY = 15  # seconds, which is half of the time that a search may take
+
+# With one event of 50 objectives, this makes 50^5 comparisons.
+SLOW_FILTER = (
+    "objective.any(^objective.any(^^objective.any(^^^objective.any(^^^^objective.any("
+    + " or ".join(f"name < {'^' * up}name and name > {'^' * up}name" for up in range(1, 5))
+    + ")))))"
+)
+
+
+def begin(token, path, body=None):
+    connection = http.client.HTTPConnection("127.0.0.1", int(os.environ["PORT"]), timeout=PROMPTLY)
+    connection.request(
+        "GET" if body is None else "POST",
+        path,
+        None if body is None else json.dumps(body),
+        {"Authorization": f"Bearer {token}", "Content-Type": "application/json"},
+    )
+    return connection
+
+
+def finish(connection):
+    reply = connection.getresponse()
+    assert reply.status in (200, 201), reply.status
+    return reply.read()
+
+
+def call(*args):
+    return json.loads(finish(begin(*args)))
+
+
+def wait_until_up():
+    for _ in range(300):
+        try:
+            return finish(begin(ADMIN_TOKEN, "/healthz"))
+        except OSError:
+            time.sleep(0.1)
+    raise SystemExit("the server didn't start")
+
+
+def new_member(team):
+    member = call(ADMIN_TOKEN, f"/teams/{team}/members", {"name": "Lead"})
+    return call(ADMIN_TOKEN, f"/members/{member['id']}/token", {})["token"]
+
+
+def new_team(name):
+    """Returns the id of a team that has one event, split 50 ways."""
+    team = call(ADMIN_TOKEN, "/teams", {"name": name})["id"]
+    lead = new_member(team)
+    ids = [call(lead, "/objectives", {"name": f"Goal {n}"})["id"] for n in range(50)]
+    shares = [{"objective_id": id} for id in ids]
+    event = {"amount_cents": 100, "category": "travel", "date": "2027-01-01", "shares": shares}
+    call(lead, "/events", event)
+    return team
+
+
+def check():
+    ann, bo = new_member(new_team("Slow")), new_member(new_team("Other"))
+    search = "/events?" + urllib.parse.urlencode({"filter": SLOW_FILTER})
+    slow = [begin(ann, search) for _ in range(CONNECTIONS)]
+    time.sleep(2)
+    assert call(bo, "/events")["total_cents"] == 100
+    for connection in slow:
+        connection.close()
+
+
+server = subprocess.Popen([os.environ["PROGRAM"]], env={**os.environ, "ADMIN_TOKEN": ADMIN_TOKEN})
+try:
+    wait_until_up()
+    check()
+finally:
+    server.terminate()
+    server.wait()
