@@ -68,13 +68,32 @@ def new_team(name):
 
 
 def check():
-    ann, bo = new_member(new_team("Slow")), new_member(new_team("Other"))
+    team = new_team("Slow")
+    slow_leads = [new_member(team) for _ in range(CONNECTIONS)]
+    views = [call(lead, "/views", {"name": "Slow", "filter": SLOW_FILTER}) for lead in slow_leads]
     search = "/events?" + urllib.parse.urlencode({"filter": SLOW_FILTER})
-    slow = [begin(ann, search) for _ in range(CONNECTIONS)]
-    time.sleep(2)
-    assert call(bo, "/events")["total_cents"] == 100
-    for connection in slow:
-        connection.close()
+
+    bo = new_member(new_team("Other"))
+    for path in [search, "/views/ID/events", "/views/ID/events.csv"]:
+        slow = [begin(lead, path.replace("ID", view["id"])) for lead, view in zip(slow_leads, views)]
+        time.sleep(2)
+
+        assert call(bo, "/events")["total_cents"] == 100
+        view = call(bo, "/views", {"name": secrets.token_hex(8)})
+        assert len(finish(begin(bo, f"/views/{view['id']}/events.csv")).splitlines()) == 51
+        assert len(call(ADMIN_TOKEN, "/teams")["items"]) == 2
+
+        # The slow team isn't kept waiting for the searches that it has given up on.
+        for connection in slow:
+            connection.close()
+        assert call(slow_leads[0], "/events")["total_cents"] == 100
+
+    # A team that sends many ordinary requests at once has them all answered.
+    paths = ["/events", f"/views/{view['id']}/events.csv"]
+    burst = [begin(bo, path) for path in paths * 50]
+    burst += [begin(bo, "/objectives", {"name": f"New {n}"}) for n in range(50)]
+    for connection in burst:
+        finish(connection)
 
 
 server = subprocess.Popen([os.environ["PROGRAM"]], env={**os.environ, "ADMIN_TOKEN": ADMIN_TOKEN})
