@@ -18,13 +18,13 @@ import server/verbs
 // In order of rank, since the library knows a role by its number.
 pub type Role = member | admin
 
-// Who signed in, and with which token. The admin's isn't stored, so has no hash.
-pub type Bearer { id: Text, token_hash: [u8; 32]? = none }
+// Who signed in, and with which token. The admin has no team, and no stored token.
+pub type Bearer { id: Text, pub readonly team_id: Text? = none, token_hash: [u8; 32]? = none }
 
 // The admin sets up teams and their members. The library calls that role staff.
 pub type Admin = Staff<Bearer>
 
-data TokenOwner is sql.Row { id: Uuid }
+data TokenOwner is sql.Row { id: Uuid, team_id: Text }
 
 // The admin's token is a setting. A member's is stored, as its hash.
 pub fn sign_in(request: http.SignInRequest, admin_token: keys.Key) -> auth.SignIn<Bearer> {
@@ -42,7 +42,7 @@ pub fn sign_in(request: http.SignInRequest, admin_token: keys.Key) -> auth.SignI
 
 fn find_member(take hash: [u8; 32]) -> auth.LookupResult<Bearer> {
   owner = Members.whole().find_by_token<TokenOwner>("token_hash", hash) else return :unknown
-  :found(Bearer { id: "{owner.id}", token_hash: hash }, Int(Role.member))
+  :found(Bearer { id: "{owner.id}", team_id: owner.team_id, token_hash: hash }, Int(Role.member))
 }
 
 fn account_id(caller: Bearer) -> Text { copy caller.id }
@@ -52,6 +52,8 @@ data Membership is sql.Row { token_hash: [u8; 32]? }
 // One of a team's finance staff or leads. The fields are private, so a handler can reach only what
 // the functions below give it.
 pub check Member { team: owned.TenantOf<Teams>, person: auth.Owner }
+
+pub fn Member.team_id(self) -> Str { @team.id }
 
 pub Member is verbs.Caller<Bearer> {
   checks = ["member"]

@@ -9,6 +9,7 @@ import system
 import server/config
 import server/db { Db }
 import server/http
+import server/slots { SlotTable, Slots }
 import server/tables
 import ./access { Bearer, Role }
 import ./database
@@ -17,6 +18,7 @@ import ./objectives
 import ./search
 import ./spreadsheet
 import ./teams
+import ./turns
 import ./views
 
 // Every way to a table's rows goes through `sql.any_owned`, and only these are used.
@@ -65,7 +67,7 @@ pub fn main() {
     fail config.invalid("ADMIN_TOKEN", "it's under 16 bytes, so it could be guessed")
   }
 
-  http_config = http.Config { max_body: 65_536, staff_role: Int(Role.admin) }
+  http_config = http.Config { max_body: turns.max_body, staff_role: Int(Role.admin) }
 
   // Check the settings first, since a migration can't be undone.
   http_config.validate(host)
@@ -75,16 +77,19 @@ pub fn main() {
 
   // Up to four cores serve requests. They share what's created above, and the database's
   // connections. Each has its own copy of anything that's created inside this call.
-  cores.each(config.core_count(port), _ => {
-    with Db = opened {
-      http.serve(
-        host,
-        port,
-        http_config,
-        request => access.sign_in(request, admin_token),
-        http.json_errors,
-        add_routes,
-      )
-    }
-  })
+  with Slots = SlotTable.new() {
+    cores.each(config.core_count(port), _ => {
+      with Db = opened {
+        http.serve(
+          host,
+          port,
+          http_config,
+          request => access.sign_in(request, admin_token),
+          http.json_errors,
+          add_routes,
+          order: turns.ByTeam {},
+        )
+      }
+    })
+  }
 }

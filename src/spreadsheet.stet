@@ -11,6 +11,7 @@ import ./access { Bearer, Member, Views }
 import ./events { Event }
 import ./money { Cents }
 import ./paging { max_page_size }
+import ./turns { Work }
 import ./views { Scope }
 
 pub fn add_routes(edit router: http.Router<Bearer>) {
@@ -52,8 +53,10 @@ data Match is Row { number: Int }
 fn download_view(member: Member, edit out: http.Stream, id: Id<Views>, scope: Scope) {
   view = db.snapshot(tx => views.find_view(member, edit tx, id))
   var numbers = List<Int>()
-  db.each_batch(view.query(member, scope).select<Match>(), matches => {
-    for each in matches { numbers.push(each.number) }
+  Work.downloading.in_turn(member.team_id(), () => {
+    db.each_batch(view.query(member, scope).select<Match>(), matches => {
+      for each in matches { numbers.push(each.number) }
+    })
   })
 
   out.send_with(http.bytes(200, sheets.content_type, []).as_attachment("{view.name}.csv"), to => {

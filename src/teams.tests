@@ -88,7 +88,7 @@ test "a token that's replaced while its request waits for the team's lock record
         (spend(ann.client, 666, [launch]), Clock.now())
       },
       () => {
-        wait(5s)
+        wait(8.5s)  // By now it has one of the team's turns, but not the lock.
         expect admin().post("/members/{ann.id}/token", "").status() == 201
         Clock.now()
       },

@@ -83,7 +83,12 @@ def check():
         assert len(finish(begin(bo, f"/views/{view['id']}/events.csv")).splitlines()) == 51
         assert len(call(ADMIN_TOKEN, "/teams")["items"]) == 2
 
-        # The slow team isn't kept waiting for the searches that it has given up on.
+        # The slow team can go on recording, and its downloads don't hold up its searches.
+        call(slow_leads[0], "/objectives", {"name": secrets.token_hex(8)})
+        if path.endswith(".csv"):
+            assert call(slow_leads[0], "/events")["total_cents"] == 100
+
+        # It isn't kept waiting for the searches that it has given up on.
         for connection in slow:
             connection.close()
         assert call(slow_leads[0], "/events")["total_cents"] == 100
