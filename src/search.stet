@@ -81,10 +81,12 @@ fn EventPage.new(take items: List<Event>, take next: Text?) -> EventPage {
 }
 
 pub fn read_page(edit tx: Tx, member: Member, query: db_query.Query, paging: Paging) -> EventPage {
-  // The page has just the events that the query found, and goes on from where it stopped.
+  // The page has just the events that this query found, and goes on from where it stopped.
   claim if succeeds {
-    any db_query.Query.page_in<EventRow>(_, _, _, _) returned found {
-      events.are_rows(result.items, found.items) and result.next == found.next
+    any db_query.Query.page_in<EventRow>(asked, _, _, _) returned found {
+      identical(asked, query)
+        and events.are_rows(result.items, found.items)
+        and result.next == found.next
     }
   }
 
