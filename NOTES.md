@@ -6,6 +6,9 @@
 3. **Can an event be split across several teams' objectives?** The spec has teams own events, so it can't. Each team records its own part of a shared cost.
 4. **Under a filter on an objective, does a split event count in full?** It does. A page shows whole events, with all their shares, and its total is the sum of the amounts that it shows.
 5. **May finance staff do more than team leads?** The spec gives them no different rights, and says that a caller sees only their own team's spending. So both are just members of one team. Someone who works for two teams has two accounts.
+6. **Should a query parameter that a route doesn't take be refused?** It's ignored. So `/events?category=travel`, or a `?filter=` on a view's events, gives a page and a total that aren't narrowed by it.
+7. **Are names that look alike the same name?** They aren't. "Café" can be typed with one character for é or with two, and those are different categories or objectives, which a filter tells apart.
+8. **Should a filter be able to compare an event's objectives with each other?** It can, as in `objective.any(^objective.any(name < ^name))`, though the spec doesn't ask for that. Each level multiplies the work, so a short filter can keep a database core busy until its time runs out. Refusing those would also stop any view that was saved with one.
 
 ## Rules that must always hold
 1. Nobody sees or changes another team's events or objectives, however they filter or sort.
@@ -14,6 +17,8 @@
 4. A saved view matches the same events as when it was saved.
 5. A view's spreadsheet has all of that view's spending, and counts none of it twice.
 6. A request that's retried under the same idempotency key doesn't record the spending twice.
+7. Once the admin has replaced a token or removed a member, nothing more is saved with that token.
+8. One team's slow searches don't hold up another team.
 
 ## Other rules
 - An event can't be edited or deleted, and an objective can't be renamed or deleted, since that would change what saved views match. To correct an event, record its negative with the same shares, and then the right one.
@@ -23,9 +28,10 @@
 - A name or a category has 1 to 100 characters, with no space at either end. A category is any such text, and "Travel" isn't "travel", except to `contains`, `starts_with` and `like`, which ignore the case of ASCII letters.
 - A name that's taken gets 409. A team's is unique among teams, an objective's in its team, and a view's among its member's views.
 - Another team's event, or another member's view, gets 404. Another team's objective in a new event gets the same 400 as one that doesn't exist.
-- Events that tie in a sort are ordered by number, in the direction of the last sort key. A split event sorts by whichever of its objectives comes first in that order.
+- Events that tie in a sort are ordered by number, in the direction of the last sort key. A split event sorts by whichever of its objectives comes first in that order. Text sorts by the database's collation, but a filter's `<` and `>` compare its bytes.
 - A view belongs to the member who saved it, and is deleted with them. It can't be edited. Its filter and its sort order each have at most 10,000 bytes, and one that isn't valid is refused when it's saved.
-- A spreadsheet is CSV, with a line for each share, in cents. Text that a spreadsheet would run as a formula, or read as a number, gets a ' before it. A download has 30 minutes.
-- The admin's token reads no spending, but can issue any member's token. A new token ends the member's last one.
+- A spreadsheet is CSV, with a line for each share, in cents. Text that a spreadsheet would run as a formula, or read as a number, gets a ' before it, and so does such a formula after a semicolon, a tab or a line break. A download has 30 minutes.
+- The admin's token reads no spending, but can issue any member's token. A new token ends the member's last one. A request that's still waiting with the old one gets 401, and a download is cut off within about 30 seconds.
 - An idempotency key belongs to the member who sent it, and is remembered for a day. Another request under it gets 409, unless the first was refused.
-- Members are trusted not to flood the service, so there's no quota or rate limit.
+- Each copy of the server runs up to 4 of a team's reads and 4 of its writes at once. The rest wait, and get 429 after 20 seconds. It runs the searches for 2 of a team's downloads at once, and the rest wait for those.
+- Beyond that, members are trusted not to flood the service, so there's no quota or rate limit.

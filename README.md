@@ -10,6 +10,8 @@ Build it with `stet build`. It needs a database on Postgres 14 or later, and cre
 
 It listens on 127.0.0.1:8080, unless you set HOST or PORT. HOSTS lists the domain names that it answers to.
 
+Turn off Postgres's JIT, as in `alter role ledger set jit = off`. Otherwise it can spend seconds compiling a filter that tests many objectives. Leave SQL_POOL at 16 connections or more, since one team may use 10 at once.
+
 The admin adds a team and a member, and issues the member's token:
 
     api=http://127.0.0.1:8080
@@ -63,11 +65,11 @@ An amount is split in proportion to the weights. To give exact shares, use their
 A proof sees which statements are sent to Postgres, but not what they do there. So each one below stops at the SQL, and the database's rules and the tests take over.
 
 **Proved**
-- A request is only let in as a member if it signed in as one, and only the caller's own membership is looked up. Finding whose token it is, and which team they're in, is only tested.
+- A request is only let in as a member if it signed in as one, and only the caller's own membership is looked up. Its token has to be the one in the membership that was returned. Finding whose token it is and which team they're in, and reading the membership after any wait for the team's lock, are only tested.
 - Splitting an amount gives shares that add up to it. Each but the first is its proportion, rounded toward zero, and the first takes the rest. No share has the opposite sign to the amount, or is larger than it.
 - The shares that are sent to the database for a new event are that split, each with its own objective and its place in the list. An event that's read has just the shares that the database returned for it, in that order. That the query returns them all, as they were listed, is only tested.
 - A page has just the events that its query found, and its total is the sum of their amounts. That's small enough for JavaScript to read exactly. Finding those events and writing the JSON are only tested.
-- The number of a team's latest event is only read in the transaction that let the member in, with the team's lock left on. That a new event or view is saved with the right number is only tested, apart from the database's rules below.
+- The function that reads the number of a team's latest event is only called in the transaction that let the member in, with the team's lock left on. That a new event or view is saved with that number, and that reading a view stops at it, are only tested, apart from the database's rules below.
 - The spreadsheet lines that are made for an event are one for each share, with its objective and its cents, and add up to its amount. That each of a view's events is written once is only tested.
 
 **Checked by the compiler**
@@ -84,4 +86,6 @@ A proof sees which statements are sent to Postgres, but not what they do there. 
 - A download of 10,000 events has each once, and one that fails partway doesn't look whole.
 - A retry under the same `Idempotency-Key` records one event, despite crashes, lost replies, a race with the first request, or nearly a day's delay.
 - Members can record events and save views at once, and two copies of the server can record the largest events at once.
+- A write that's waiting for its team, or for its own body, isn't saved once its token is replaced or its member is removed.
+- While one team runs 16 very slow searches or downloads, another can search, save a view and download it. Several teams that do that together can still hold up the rest. A team's 150 ordinary requests at once are all answered.
 - Thousands of generated requests get no 500.
