@@ -67,6 +67,21 @@ pub fn spend(
   spend_in_parts(lead, cents, objective_ids.map(id => Part { objective_id: id }), category, date)
 }
 
+// Gives the lead's team three events. Event 1 is split between Launch and Hiring, event 2 is for
+// Launch, and event 3 is for Hiring. Returns Launch's id.
+pub fn spend_on_launch_and_hiring(lead: TestClient) -> Text {
+  (launch, hiring) = (new_objective(lead, "Launch"), new_objective(lead, "Hiring"))
+  _ = spend(lead, 10001, [launch, hiring], "travel", "2027-01-05")
+  _ = spend(lead, 4000, [launch], "ads", "2027-01-06")
+  _ = spend(lead, 250, [hiring], "travel", "2027-02-01")
+  launch
+}
+
+// Returns a page's events, by number, and its total.
+pub fn summary(page: Reply) -> (List<Int>, Int) {
+  (ints_in(page, "items", "number"), page.int_at("total_cents"))
+}
+
 // Returns the number at `path` in each item of a list in the reply.
 pub fn ints_in(reply: Reply, list: Str, path: Str) -> List<Int> {
   List.filled_by(reply.int_at("{list}.size"), at => reply.int_at("{list}.{at}.{path}"))
