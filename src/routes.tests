@@ -1,8 +1,10 @@
 import json
 import keys
-import server/scenarios { Reply, anonymous }
+import server/scenarios { Reply, TestClient, anonymous, fill_in_path, served_routes }
+import server/test_db
 import ./scenes {
-  Part, admin, new_lead, new_view, search_path, spend_on_launch_and_hiring, summary, with_server,
+  Part, admin, named, new_lead, new_member, new_team, new_view, search_path,
+  spend_on_launch_and_hiring, summary, with_server, with_token,
 }
 
 with scenarios
@@ -71,5 +73,133 @@ test "an event that's sent as a dry run isn't recorded, and doesn't use up its k
 
     // Nor is it taken for a repeat of the request that was saved.
     expect unknown_in(keyed.post("/events?dry_run=true", event)) == "dry_run"
+  })
+}
+
+// ## Every route
+
+// The parameters that README.md gives each route. One that isn't listed here takes none.
+table taken_by(route: Str) -> [Str] {
+  "GET /teams" or "GET /teams/:team_id/members" => ["after", "limit"]
+  "GET /objectives" or "GET /views" => ["after", "limit"]
+  "GET /events"                     => ["filter", "sort", "after", "limit"]
+  "GET /views/:id/events"           => ["include_new", "after", "limit"]
+  "GET /views/:id/events.csv"       => ["include_new"]
+  else                              => []
+}
+
+// Each of these would be valid on a route that took it.
+const known_parameters: List<(Text, Text)> = [
+  ("filter", "true"),
+  ("sort", "number"),
+  ("include_new", "true"),
+  ("after", ""),
+  ("limit", "1"),
+]
+
+// Queries that no route takes, each with the name that it's refused for. Some of those are names in
+// a path or a body, and some nearly match a parameter's.
+const unknown_queries: List<(Text, Text)> = [
+  ("id=1", "id"),
+  ("team_id=1", "team_id"),
+  ("name=Growth", "name"),
+  ("x", "x"),
+  ("&&x=&", "x"),
+  ("x=%ff", "x"),
+  ("LIMIT=1", "LIMIT"),
+  ("limits=1", "limits"),
+  ("limi=1", "limi"),
+  ("limit%5B%5D=1", "limit[]"),
+  ("limit%3D1", "limit=1"),
+  ("+limit=1", " limit"),
+  ("?limit=1", "?limit"),
+  ("include-new=true", "include-new"),
+]
+
+// A request that would succeed with no query.
+data Example { sender: TestClient, method: Text, pattern: Text, path: Text, body: Text }
+
+fn Example.send(self, query: Str) -> Reply { @sender.call(@method, "{@path}?{query}", @body) }
+
+// Returns one for each route that the server has, including any that's added later.
+fn examples() -> List<Example> {
+  team = new_team("Growth")
+  (ann, bo) = (new_member(team, "ann").client, new_member(team, "bo"))
+  launch = spend_on_launch_and_hiring(ann)
+  event = ann.get("/events").text_at("items.0.id")
+  view = new_view(ann, "All", "").text_at("id")
+
+  served_routes().filter(((_, pattern)) => pattern != "/healthz").map(((method, pattern)) => {
+    (sender, id) = match pattern.split('/').get(1) else "" {
+      "teams" => (admin(), team)
+      "members" => (admin(), bo.id)
+      "views" => (ann, view)
+      else => (ann, event)
+    }
+
+    body = if method != "POST" {
+      ""
+    } else if pattern == "/events" {
+      new_event(launch)
+    } else {
+      named("New")
+    }
+
+    Example { sender, method, pattern, path: fill_in_path(pattern, [id])[0], body }
+  })
+}
+
+fn stored() -> List<List<Text?>> {
+  test_db.rows("""
+    select team::text from team union select member::text from member
+    union select objective::text from objective union select event::text from event
+    union select saved_view::text from saved_view order by 1
+    """)
+}
+
+test "every route refuses each parameter that it doesn't take, and saves nothing" {
+  set_time_limit(5m)
+  with_server(() => {
+    all = examples()
+    before = stored()
+    for example in all {
+      taken = taken_by("{example.method} {example.pattern}")
+      (own, others) = (
+        known_parameters.filter(((name, _)) => taken.has(name)),
+        known_parameters.filter(((name, _)) => not taken.has(name)),
+      )
+
+      valid = own.map(((name, value)) => "{name}={value}").join("&")
+      for (query, name) in unknown_queries
+          + others.map(((name, value)) => ("{name}={value}", name)) {
+        expect unknown_in(example.send(query)) == name
+        expect unknown_in(example.send("{valid}&{query}")) == name
+      }
+
+      expect example.send("=1").status() == 400 and example.send("%ff").status() == 400
+      for stranger in [anonymous(), with_token("cy", "a token that was never issued")] {
+        expect Example { ..copy example, sender: stranger }.send("x=1").status() == 401
+      }
+    }
+
+    expect stored() == before
+  })
+}
+
+test "every route reads each parameter that it takes, and needs none" {
+  with_server(() => {
+    // Deleting comes last, since the other routes need what it deletes.
+    for example in examples().sorted_by(example => example.method == "DELETE") {
+      taken = taken_by("{example.method} {example.pattern}")
+      for (name, value) in known_parameters.filter(((name, _)) => taken.has(name)) {
+        expect example.send("{name}={value}").status() == 200
+
+        // Only a route that reads the parameter would notice that it has two values.
+        twice = example.send("{name}={value}&{name}=2")
+        expect twice.status() == 400 and twice.text_at("field") == name
+      }
+
+      expect example.send("").status() is 200 | 201 | 204
+    }
   })
 }
