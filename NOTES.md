@@ -6,9 +6,8 @@
 3. **Can an event be split across several teams' objectives?** The spec has teams own events, so it can't. Each team records its own part of a shared cost.
 4. **Under a filter on an objective, does a split event count in full?** It does. A page shows whole events, with all their shares, and its total is the sum of the amounts that it shows.
 5. **May finance staff do more than team leads?** The spec gives them no different rights, and says that a caller sees only their own team's spending. So both are just members of one team. Someone who works for two teams has two accounts.
-6. **Should a query parameter that a route doesn't take be refused?** It's ignored. So `/events?category=travel`, or a `?filter=` on a view's events, gives a page and a total that aren't narrowed by it.
-7. **Are names that look alike the same name?** They aren't. "Café" can be typed with one character for é or with two, and those are different categories or objectives, which a filter tells apart.
-8. **Should a filter be able to compare an event's objectives with each other?** It can, as in `objective.any(^objective.any(name < ^name))`, though the spec doesn't ask for that. Each level multiplies the work, so a short filter can keep a database core busy until its time runs out. Refusing those would also stop any view that was saved with one.
+6. **Are names that look alike the same name?** They aren't. "Café" can be typed with one character for é or with two, and those are different categories or objectives, which a filter tells apart.
+7. **Should a filter be able to compare an event's objectives with each other?** It can, as in `objective.any(^objective.any(name < ^name))`, though the spec doesn't ask for that. Each level multiplies the work, so a short filter can keep a database core busy until its time runs out. Refusing those would also stop any view that was saved with one.
 
 ## Rules that must always hold
 1. Nobody sees or changes another team's events or objectives, however they filter or sort.
@@ -19,6 +18,7 @@
 6. A request that's retried under the same idempotency key doesn't record the spending twice.
 7. Once the admin has replaced a token or removed a member, nothing more is saved with that token.
 8. One team's slow searches don't hold up another team.
+9. No admin's or member's request is answered as though one of its query parameters hadn't been sent, on any route.
 
 ## Other rules
 - An event can't be edited or deleted, and an objective can't be renamed or deleted, since that would change what saved views match. To correct an event, record its negative with the same shares, and then the right one.

@@ -53,7 +53,9 @@ That last one prints:
 | Member | `GET /views/:id/events`, `GET /views/:id/events.csv` | `?include_new=true`, to look at events recorded since it was saved too |
 | Anyone | `GET /healthz` | |
 
-A list has up to 200 `items`, or fewer with `?limit=`. If it has a `next`, pass that as `?after=` for the next page. A page of events also has `total_cents`. An error is `{"error": "why"}`, sometimes with a `code` or a `field`.
+A list has up to 200 `items`, or fewer with `?limit=`. If it has a `next`, pass that as `?after=` for the next page. A page of events also has `total_cents`. A spreadsheet has no pages, so it takes neither parameter.
+
+An error is `{"error": "why"}`, sometimes with a `code` or a `field`. A query parameter that a route doesn't take gets 400, with the code `unknown_name` and its name as the field, and nothing is saved. Names are exact, so `Filter` is unknown. Only `/healthz` ignores its query.
 
 An amount is split in proportion to the weights. To give exact shares, use their cents as the weights.
 
@@ -74,6 +76,7 @@ A proof sees which statements are sent to Postgres, but not what they do there. 
 
 **Checked by the compiler**
 - A statement can only reach events, shares, objectives or views through the team that its caller was let into, and the admin's statements only reach teams and members. Code that tries another way doesn't compile. This trusts src/access.stet to sign callers in and say whose each table's rows are, and the library to add the team's condition. It isn't proved that no reply depends on another team's data.
+- Every route but a health check is added through src/routes.stet, which takes the names of its query parameters from its handler's types. Code that adds one in another way doesn't compile. That other names are then refused is only tested.
 
 **Checked at run time**
 - The database refuses an event whose shares don't add up, and a share of another team's objective. Each event's sum is checked again when it's read.
@@ -88,4 +91,5 @@ A proof sees which statements are sent to Postgres, but not what they do there. 
 - Members can record events and save views at once, and two copies of the server can record the largest events at once.
 - A write that's waiting for its team, or for its own body, isn't saved once its token is replaced or its member is removed.
 - While one team runs 16 very slow searches or downloads, another can search, save a view and download it. Several teams that do that together can still hold up the rest. A team's 150 ordinary requests at once are all answered.
+- Each route that the server has, apart from `/healthz`, refuses unknown parameters and other routes', and saves nothing. It reads each of its own.
 - Thousands of generated requests get no 500.

@@ -7,15 +7,15 @@ import server/db { Tx }
 import server/http { Created }
 import server/row
 import server/row_ids { Id }
-import server/verbs { Verbs }
 import ./access { Bearer, Events, Member, Objectives, Shares }
 import ./money { Cents, Weight, max_shares }
 import ./name { Name }
 import ./objectives { Objective }
+import ./routes
 
 pub fn add_routes(edit router: http.Router<Bearer>) {
-  router.change("POST /events", record_event)
-  router.query("GET /events/:id", show_event)
+  routes.change(edit router, "POST /events", record_event)
+  routes.query(edit router, "GET /events/:id", show_event)
 }
 
 pub data Share is Json, Row { objective: Objective, cents: Cents }

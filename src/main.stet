@@ -15,6 +15,7 @@ import ./access { Bearer, Role }
 import ./database
 import ./events
 import ./objectives
+import ./routes
 import ./search
 import ./spreadsheet
 import ./teams
@@ -46,6 +47,15 @@ claim never uses sql.any_owned except [
 claim before events.last_number(_, member) inside db.change {
   any access.Member.admit(_, _, _) returned admitted { identical(admitted, member) }
 }
+
+// A route that's added in any other way would ignore the query parameters that it doesn't take.
+claim never uses http.Router.adds except [
+  routes.read,
+  routes.query,
+  routes.change,
+  routes.stream,
+  http.Router.health,
+]
 
 fn add_routes(edit router: http.Router<Bearer>) {
   teams.add_routes(edit router)

@@ -5,14 +5,14 @@ import sql { Row }
 import server/db { Page, Tx }
 import server/http { Created }
 import server/row_ids { Id }
-import server/verbs { Verbs }
 import ./access { Bearer, Member, Objectives }
 import ./name { Name }
 import ./paging { Paging }
+import ./routes
 
 pub fn add_routes(edit router: http.Router<Bearer>) {
-  router.change("POST /objectives", add_objective)
-  router.query("GET /objectives", list_objectives)
+  routes.change(edit router, "POST /objectives", add_objective)
+  routes.query(edit router, "GET /objectives", list_objectives)
 }
 
 data NewObjective is Json { name: Name }

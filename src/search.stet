@@ -4,12 +4,14 @@ import json { Json }
 import server/db { Tx }
 import server/db_query { column }
 import server/http
-import server/verbs { Verbs }
 import ./access { Bearer, Member }
 import ./events { Event, EventRow }
 import ./paging { Paging, max_page_size }
+import ./routes
 
-pub fn add_routes(edit router: http.Router<Bearer>) { router.query("GET /events", list_events) }
+pub fn add_routes(edit router: http.Router<Bearer>) {
+  routes.query(edit router, "GET /events", list_events)
+}
 
 // A filter and a sort order, as a caller wrote them. Either may be blank.
 pub data Search is http.Query { filter: Text = "", sort: Text = "" }

@@ -6,17 +6,17 @@ import server/db
 import server/http
 import server/row_ids { Id }
 import server/sheets
-import server/verbs { Verbs }
 import ./access { Bearer, Member, Views }
 import ./events { Event }
 import ./money { Cents }
 import ./paging { max_page_size }
+import ./routes
 import ./turns { Work }
 import ./views { Scope }
 
 pub fn add_routes(edit router: http.Router<Bearer>) {
   router.with(http.Options { time_limit: 30m }, group => {
-    group.stream("GET /views/:id/events.csv", download_view)
+    routes.stream(edit group, "GET /views/:id/events.csv", download_view)
   })
 }
 

@@ -7,22 +7,22 @@ import server/db { Page, Tx }
 import server/http { Created }
 import server/row
 import server/row_ids { Id }
-import server/verbs { Verbs }
 import ./access { Admin, Bearer, Member, Members, Teams }
 import ./name { Name }
 import ./paging { Paging }
+import ./routes
 
 pub fn add_routes(edit router: http.Router<Bearer>) {
-  router.change("POST /teams", add_team)
-  router.read("GET /teams", list_teams)
-  router.change("POST /teams/:team_id/members", add_member)
-  router.query("GET /teams/:team_id/members", list_members)
-  router.change("DELETE /members/:id", remove_member)
+  routes.change(edit router, "POST /teams", add_team)
+  routes.read(edit router, "GET /teams", list_teams)
+  routes.change(edit router, "POST /teams/:team_id/members", add_member)
+  routes.query(edit router, "GET /teams/:team_id/members", list_members)
+  routes.change(edit router, "DELETE /members/:id", remove_member)
 
   // A token is never stored, so a retry can't be sent the same one. It gets a new one.
-  router.change("POST /members/:id/token", replace_token, key: :ignored)
+  routes.change(edit router, "POST /members/:id/token", replace_token, key: :ignored)
 
-  router.query("GET /team", show_own_team)
+  routes.query(edit router, "GET /team", show_own_team)
 }
 
 data NewTeam is Json { name: Name }

@@ -6,19 +6,19 @@ import server/db { Page, Tx }
 import server/db_query
 import server/http { Created }
 import server/row_ids { Id }
-import server/verbs { Verbs }
 import ./access { Bearer, Member, Views }
 import ./events { EventRow }
 import ./name { Name }
 import ./paging { Paging }
+import ./routes
 import ./search { EventPage, Search }
 
 pub fn add_routes(edit router: http.Router<Bearer>) {
-  router.change("POST /views", save_view)
-  router.query("GET /views", list_views)
-  router.query("GET /views/:id", find_view)
-  router.change("DELETE /views/:id", delete_view)
-  router.query("GET /views/:id/events", list_view_events)
+  routes.change(edit router, "POST /views", save_view)
+  routes.query(edit router, "GET /views", list_views)
+  routes.query(edit router, "GET /views/:id", find_view)
+  routes.change(edit router, "DELETE /views/:id", delete_view)
+  routes.query(edit router, "GET /views/:id/events", list_view_events)
 }
 
 pub data View is Json, Row {
