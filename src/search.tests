@@ -1,6 +1,9 @@
 import keys
-import server/scenarios { TestClient }
-import ./scenes { ints_in, new_lead, new_objective, numbers_at, search_path, spend, with_server }
+import server/scenarios { Reply, TestClient }
+import ./scenes {
+  ints_in, new_lead, new_objective, new_view, numbers_at, search_path, spend,
+  spend_on_launch_and_hiring, summary, with_server,
+}
 
 with scenarios
 with Keys, keys.KeyChecks = scenes.test_keys()
@@ -113,5 +116,41 @@ test "a filter's values may be beyond anything that's stored" {
     expect found(ann, "amount_cents < 99999999999999999999999").size == 5
     expect found(ann, "amount_cents > 2500.5") == [2]
     expect found(ann, "date > 0001-01-01 and date < 9999-12-31").size == 5
+  })
+}
+
+// ## Nested tests on objectives
+
+fn is_refused_as_nested(reply: Reply) -> Bool {
+  reply.status() == 400 and reply.text_at("error").contains("inside a test on objective")
+}
+
+test "a filter that compares an event's objectives with each other isn't run or saved" {
+  with_server(() => {
+    ann = new_lead("ann")
+    _ = spend_on_launch_and_hiring(ann)
+    for filter in [
+      "objective.any(^objective.any(name < ^name))",
+      `objective.any(^objective.name = "Hiring")`,
+      "objective.name < objective.name",
+    ] {
+      expect is_refused_as_nested(ann.get(search_path(filter)))
+      expect is_refused_as_nested(new_view(ann, "Nested", filter))
+    }
+
+    expect ann.get("/views").int_at("items.size") == 0
+  })
+}
+
+test "tests on objectives may stand side by side, and one may look at its event" {
+  with_server(() => {
+    ann = new_lead("ann")
+    _ = spend_on_launch_and_hiring(ann)
+    for filter in [
+      `objective.name = "Launch" and objective.name = "Hiring"`,
+      `objective.any(name = "Launch" and ^amount_cents > 5000)`,
+    ] {
+      expect summary(ann.get(search_path(filter))) == ([1], 10001)
+    }
   })
 }

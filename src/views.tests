@@ -6,7 +6,7 @@ import ./database
 import ./main
 import ./scenes {
   admin, breaks_constraint, breaks_rule, new_lead, new_member, new_objective, new_team, new_view,
-  numbers_at, spend, with_server,
+  numbers_at, send_sql, spend, spend_on_launch_and_hiring, summary, with_server,
 }
 
 with scenarios
@@ -74,6 +74,25 @@ test "a view that couldn't be read back isn't saved" {
     expect new_view(ann, "Bad", "", "colour").status() == 400
     expect new_view(ann, "Bad", " ".repeat(10_001)).status() == 400
     expect ann.get("/views").int_at("items.size") == 0
+  })
+}
+
+test "a view that's already saved keeps its events, though its filter would now be refused" {
+  with_server(() => {
+    ann = new_lead("ann")
+    _ = spend_on_launch_and_hiring(ann)
+    send_sql("""
+      insert into saved_view (team_id, member_id, name, filter, sort, last_event_number)
+      select team_id, id, 'Split', 'objective.name < objective.name', '', 3 from member
+      """)
+
+    path = "/views/{ann.get("/views").text_at("items.0.id")}"
+    expect ann.get(path).text_at("filter") == "objective.name < objective.name"
+    for query in ["", "?include_new=true"] {
+      expect summary(ann.get("{path}/events{query}")) == ([1], 10001)
+      expect ann.get("{path}/events.csv{query}").body.lines()[1..]
+        == ["1,2027-01-05,travel,Launch,5001", "1,2027-01-05,travel,Hiring,5000"]
+    }
   })
 }
 
