@@ -154,3 +154,61 @@ test "tests on objectives may stand side by side, and one may look at its event"
     }
   })
 }
+
+// Each way to write one test on an event's objectives. Inside an `any`, `up` leads to the event.
+fn objective_tests(up: Str) -> List<Text> {
+  [
+    "{up}objective.name = 'Launch'",
+    "{up}objective.id != null",
+    "{up}objective.name not in ('Hiring', 'objective.name < objective.name')",
+    "{up}category < {up}objective.name",
+    "{up}`objective`.name like 'l%'",
+    "{up}objective.any()",
+    "{up}objective.any(name <= name or ^{up}number = 1)",
+  ]
+}
+
+// The test, alone and in each position in a larger filter.
+fn placings(test: Str) -> List<Text> {
+  [
+    "{test}",
+    "not {test}",
+    "{test} and 1 < 2",
+    "2 < 1 or {test}",
+    "not (1 < 2 and ({test} or 2 < 1))",
+  ]
+}
+
+test "a filter is refused just if it nests tests on objectives, wherever and however it does" {
+  set_time_limit(5m)
+  var nested = objective_tests("^").flat_map(placings).map(inner => "objective.any({inner})")
+  for operator in ["=", "!=", "<", "<=", ">", ">=", "contains", "starts_with", "not like"] {
+    nested.push("objective.name {operator} objective.name")
+    nested.push("objective.any(name {operator} ^objective.name)")
+  }
+
+  nested.push("objective.id = objective.id")
+  nested.push(
+    "objective.any(^objective.any(^^objective.any(^^^objective.any(^^^^objective.any()))))"
+  )
+  nested.push("objective.any() and objective.any(^objective.any()) and objective.any()")
+
+  flat = objective_tests("")
+    .flat_map(placings)
+    .flat_map(first => { objective_tests("").map(second => "({first}) and {second}") })
+
+  with_server(() => {
+    ann = new_lead("ann")
+    _ = spend_on_launch_and_hiring(ann)
+    for filter in nested.flat_map(placings) {
+      expect is_refused_as_nested(ann.get(search_path(filter)))
+      expect is_refused_as_nested(new_view(ann, "Nested", filter))
+    }
+
+    expect ann.get("/views").int_at("items.size") == 0
+    for at, filter in flat {
+      expect ann.get(search_path(filter)).status() == 200
+      expect new_view(ann, "View {at}", filter).status() == 201
+    }
+  })
+}
