@@ -5,6 +5,7 @@ import http.client
 import json
 import os
 import secrets
+import select
 import subprocess
 import time
 import urllib.parse
@@ -13,12 +14,12 @@ ADMIN_TOKEN = secrets.token_hex(16)
 CONNECTIONS = 16  # to the database
 PROMPTLY = 15  # seconds, which is half of the time that a search may take
 
-# With one event of 50 objectives, this makes 50^5 comparisons.
-SLOW_FILTER = (
-    "objective.any(^objective.any(^^objective.any(^^^objective.any(^^^^objective.any("
-    + " or ".join(f"name < {'^' * up}name and name > {'^' * up}name" for up in range(1, 5))
-    + ")))))"
-)
+# As a pattern, this category matches each objective's name, but only after 50 false starts. The
+# filter tries that 400 times for each of an event's 50 objectives, and then rejects it. That takes
+# about half a second for each event.
+CATEGORY = "%" + "💶" * 49 + "__"
+SLOW_FILTER = "objective.any(" + "name like ^category and " * 400 + "^category like name)"
+SLOW_EVENTS = 100
 
 
 def begin(token, path, body=None):
@@ -56,24 +57,26 @@ def new_member(team):
     return call(ADMIN_TOKEN, f"/members/{member['id']}/token", {})["token"]
 
 
-def new_team(name):
-    """Returns the id of a team that has one event, split 50 ways."""
+def new_team(name, events):
+    """Returns the id of a team whose events are each 100 cents, split 50 ways."""
     team = call(ADMIN_TOKEN, "/teams", {"name": name})["id"]
     lead = new_member(team)
-    ids = [call(lead, "/objectives", {"name": f"Goal {n}"})["id"] for n in range(50)]
+    names = [f"{n:02}".rjust(100, "💶") for n in range(50)]
+    ids = [call(lead, "/objectives", {"name": name})["id"] for name in names]
     shares = [{"objective_id": id} for id in ids]
-    event = {"amount_cents": 100, "category": "travel", "date": "2027-01-01", "shares": shares}
-    call(lead, "/events", event)
+    event = {"amount_cents": 100, "category": CATEGORY, "date": "2027-01-01", "shares": shares}
+    for _ in range(events):
+        call(lead, "/events", event)
     return team
 
 
 def check():
-    team = new_team("Slow")
+    team = new_team("Slow", SLOW_EVENTS)
     slow_leads = [new_member(team) for _ in range(CONNECTIONS)]
     views = [call(lead, "/views", {"name": "Slow", "filter": SLOW_FILTER}) for lead in slow_leads]
     search = "/events?" + urllib.parse.urlencode({"filter": SLOW_FILTER})
 
-    bo = new_member(new_team("Other"))
+    bo = new_member(new_team("Other", 1))
     for path in [search, "/views/ID/events", "/views/ID/events.csv"]:
         slow = [begin(lead, path.replace("ID", view["id"])) for lead, view in zip(slow_leads, views)]
         time.sleep(2)
@@ -86,12 +89,16 @@ def check():
         # The slow team can go on recording, and its downloads don't hold up its searches.
         call(slow_leads[0], "/objectives", {"name": secrets.token_hex(8)})
         if path.endswith(".csv"):
-            assert call(slow_leads[0], "/events")["total_cents"] == 100
+            assert call(slow_leads[0], "/events")["total_cents"] == 100 * SLOW_EVENTS
+
+        # None of that shows anything unless the slow searches are all still waiting for an answer.
+        answered, _, _ = select.select([connection.sock for connection in slow], [], [], 0)
+        assert not answered
 
         # It isn't kept waiting for the searches that it has given up on.
         for connection in slow:
             connection.close()
-        assert call(slow_leads[0], "/events")["total_cents"] == 100
+        assert call(slow_leads[0], "/events")["total_cents"] == 100 * SLOW_EVENTS
 
     # A team that sends many ordinary requests at once has them all answered.
     paths = ["/events", f"/views/{view['id']}/events.csv"]
