@@ -7,13 +7,12 @@
 4. **Under a filter on an objective, does a split event count in full?** It does. A page shows whole events, with all their shares, and its total is the sum of the amounts that it shows.
 5. **May finance staff do more than team leads?** The spec gives them no different rights, and says that a caller sees only their own team's spending. So both are just members of one team. Someone who works for two teams has two accounts.
 6. **Are names that look alike the same name?** They aren't. "Café" can be typed with one character for é or with two, and those are different categories or objectives, which a filter tells apart.
-7. **Should a filter be able to compare an event's objectives with each other?** It can, as in `objective.any(^objective.any(name < ^name))`, though the spec doesn't ask for that. Each level multiplies the work, so a short filter can keep a database core busy until its time runs out. Refusing those would also stop any view that was saved with one.
 
 ## Rules that must always hold
 1. Nobody sees or changes another team's events or objectives, however they filter or sort.
 2. The total under a page is the sum of the amounts on that page, to the cent.
 3. An event's shares add up to its amount, and the leftover goes to the objective listed first.
-4. A saved view matches the same events as when it was saved.
+4. A saved view matches the same events as when it was saved, even if its filter would now be refused.
 5. A view's spreadsheet has all of that view's spending, and counts none of it twice.
 6. A request that's retried under the same idempotency key doesn't record the spending twice.
 7. Once the admin has replaced a token or removed a member, nothing more is saved with that token.

@@ -59,7 +59,9 @@ An error is `{"error": "why"}`, sometimes with a `code` or a `field`. A query pa
 
 An amount is split in proportion to the weights. To give exact shares, use their cents as the weights.
 
-**Filters** can use `amount_cents`, `category`, `date`, `number`, `id`, `objective.name` and `objective.id`. They have `=`, `!=`, `<`, `<=`, `>`, `>=`, `in (…)`, `contains`, `starts_with` and `like`, joined by `and`, `or`, `not` and parentheses. Text and ids go in quotes, and dates don't. A test on `objective` passes if any of the event's objectives does, so to leave one out, write `not objective.name = "Launch"`.
+**Filters** can use `amount_cents`, `category`, `date`, `number`, `id`, `objective.name` and `objective.id`. They have `=`, `!=`, `<`, `<=`, `>`, `>=`, `in (…)`, `contains`, `starts_with` and `like`, joined by `and`, `or`, `not` and parentheses. Text and ids go in quotes, and dates don't. A test on `objective` passes if any of the event's objectives does, so to leave one out, write `not objective.name = "Launch"`. To ask several things of the same objective, write `objective.any(…)`, where `^` reaches the event, as in `objective.any(name = "Launch" and ^amount_cents > 5000)`.
+
+A filter gets 400 if it names `objective` inside a test on `objective`, or on both sides of a comparison. A view that's already saved with such a filter can still be read and downloaded.
 
 **A sort order** is a list of those fields, as in `category,-amount_cents`, where a minus means descending. The default is `-date,-number`.
 
@@ -86,6 +88,7 @@ A proof sees which statements are sent to Postgres, but not what they do there. 
 **Tested**
 - No route, filter or sort order shows or changes another team's data. A team gets the same replies whatever objectives, events, names and idempotency keys another has. The admin's replies don't depend on what an event holds, and nobody's depend on someone else's views. How long a search takes isn't hidden, and can depend on other teams' data.
 - Searches, saved views and spreadsheets agree with a plain model, down to each share of an unequal split. That covers each comparison of each field, each pair of sort keys, random mixes of them while more events are recorded, and views of several batches.
+- A filter that nests tests on objectives is refused, in each spelling and position, and one with them side by side isn't. A view that was saved with one still gives its events and its spreadsheet.
 - A download of 10,000 events has each once, and one that fails partway doesn't look whole.
 - A retry under the same `Idempotency-Key` records one event, despite crashes, lost replies, a race with the first request, or nearly a day's delay.
 - Members can record events and save views at once, and two copies of the server can record the largest events at once.

@@ -57,6 +57,9 @@ claim never uses http.Router.adds except [
   http.Router.health,
 ]
 
+// Only a view that's already saved can run a filter that would now be refused.
+claim never uses search.Search.saved_query except [search.Search.query, views.View.query]
+
 fn add_routes(edit router: http.Router<Bearer>) {
   teams.add_routes(edit router)
   objectives.add_routes(edit router)

@@ -1,4 +1,5 @@
 // Filtering, sorting and paging through a team's events.
+import error
 import filters
 import json { Json }
 import server/db { Tx }
@@ -21,9 +22,36 @@ const newest_first: Str = "-date,-number"
 // Leaves out the events whose number is after `up_to`. Fails with 400 if the filter or the sort
 // order isn't valid.
 pub fn Search.query(self, member: Member, up_to: Int? = none) -> db_query.Query {
-  filter = if @filter.is_blank() { filters.everything() } else { filters.parse(@filter) }
+  // Each level would multiply the work by the number of an event's objectives.
+  error.check(
+    objective_depth(@parsed_filter()) <= 1,
+    "a filter can't name objective inside a test on objective, or on both sides of a comparison",
+  )
+
+  @saved_query(member, up_to)
+}
+
+// Like `query`, for a view that's already saved. It has to go on matching the same events, even if
+// its filter would now be refused.
+pub fn Search.saved_query(self, member: Member, up_to: Int?) -> db_query.Query {
+  filter = @parsed_filter()
   sort = filters.parse_sort(if @sort.is_blank() { newest_first } else { @sort })
   db_query.build("events", filter, sort, name => table_for(member, up_to, name))
+}
+
+fn Search.parsed_filter(self) -> filters.Filter {
+  if @filter.is_blank() { filters.everything() } else { filters.parse(@filter) }
+}
+
+// How deeply tests on `objective` are nested. The parser reads a comparison that names it on both
+// sides as one test inside another.
+fn objective_depth(filter: filters.Filter) -> Int {
+  match filter {
+    :all_of(parts) | :any_of(parts) | :none_of(parts) => parts.map(objective_depth).max() else 0
+    :exists(relation, test) => objective_depth(test)
+      + if relation.text == "objective" { 1 } else { 0 }
+    :compare(_, _, _) | :one_of(_, _) | :is_null(_) => 0
+  }
 }
 
 // What a filter or a sort order can reach. Each table has only the team's own rows, so none needs a

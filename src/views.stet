@@ -34,7 +34,7 @@ pub data Scope is http.Query { include_new: Bool = false }
 
 pub fn View.query(self, member: Member, scope: Scope) -> db_query.Query {
   up_to: Int? = if scope.include_new { none } else { @last_event_number }
-  Search { filter: @filter, sort: @sort }.query(member, up_to)
+  Search { filter: @filter, sort: @sort }.saved_query(member, up_to)
 }
 
 type SearchText = Text where it.size <= 10_000
