@@ -12,6 +12,7 @@ import urllib.request
 ADMIN_TOKEN = secrets.token_hex(16)
 DATABASE_URL = os.environ["DATABASE_URL"]
 PORT = int(os.environ["PORT"])
+TUNED_PORT = PORT + 1  # a second copy, whose operator has turned the JIT off
 EVENTS, OBJECTIVES = 30_000, 50
 TRIES = 5  # Other scripts run beside this one, so a request only has to be quick once.
 
@@ -75,9 +76,9 @@ def any_of(count):
 
 
 def timed(token, path, port=PORT):
-    start = time.monotonic()
+    sent_at = time.monotonic()
     reply = send(token, path, port=port)
-    return reply, time.monotonic() - start
+    return reply, time.monotonic() - sent_at
 
 
 def check_ten_names(token):
@@ -93,10 +94,53 @@ def check_ten_names(token):
     raise SystemExit(f"a search for ten names took {seconds:.1f} s")
 
 
-server = subprocess.Popen([os.environ["PROGRAM"]], env={**os.environ, "ADMIN_TOKEN": ADMIN_TOKEN})
+def check_as_quick_as_tuned(token, path):
+    for _ in range(TRIES):
+        expected, tuned_seconds = timed(token, path, TUNED_PORT)
+        reply, seconds = timed(token, path)
+        assert reply == expected
+        if seconds < 1.5 * tuned_seconds + 0.25:
+            return
+    raise SystemExit(f"{path[:80]} took {seconds:.1f} s, and {tuned_seconds:.1f} s with no JIT")
+
+
+def check_each_route(token):
+    none_of = " and ".join(f"not objective.name = {goal}" for goal in goals(25))
+    pairs = " or ".join(f"objective.any(name = {goal} and ^number > 9)" for goal in goals(12))
+    for filter, sort in [
+        (any_of(3), "objective.name"),
+        (any_of(24), "objective.name"),
+        (none_of, "category,-amount_cents"),
+        (f"date >= 2026-12-01 and ({pairs})", "-objective.id"),
+    ]:
+        view = call(token, "/views", {"name": secrets.token_hex(8), "filter": filter, "sort": sort})
+        events = f"/views/{view['id']}/events"
+        search = search_path(filter, sort)
+        for path in [
+            search,
+            f"{search}&after={call(token, search)['next']}",
+            events,
+            f"{events}?include_new=true",
+            f"{events}.csv",
+        ]:
+            check_as_quick_as_tuned(token, path)
+
+
+def start(port, database_url):
+    settings = {"ADMIN_TOKEN": ADMIN_TOKEN, "PORT": str(port), "DATABASE_URL": database_url}
+    return subprocess.Popen([os.environ["PROGRAM"]], env={**os.environ, **settings})
+
+
+tuned_url = DATABASE_URL + ("&" if "?" in DATABASE_URL else "?") + "options=-c%20jit%3Doff"
+servers = [start(PORT, DATABASE_URL), start(TUNED_PORT, tuned_url)]
 try:
     wait_until_up(PORT)
-    check_ten_names(new_large_team())
+    wait_until_up(TUNED_PORT)
+    lead = new_large_team()
+    check_each_route(lead)
+    check_ten_names(lead)
 finally:
-    server.terminate()
-    server.wait()
+    for server in servers:
+        server.terminate()
+    for server in servers:
+        server.wait()
