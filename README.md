@@ -10,7 +10,11 @@ Build it with `stet build`. It needs a database on Postgres 14 or later, and cre
 
 It listens on 127.0.0.1:8080, unless you set HOST or PORT. HOSTS lists the domain names that it answers to.
 
-Turn off Postgres's JIT, as in `alter role ledger set jit = off`. Otherwise it can spend seconds compiling a filter that tests many objectives. Leave SQL_POOL at 16 connections or more, since one team may use 10 at once.
+Leave SQL_POOL at 16 connections or more, since one team may use 10 at once.
+
+Postgres's JIT can spend seconds compiling a filter that tests many objectives, so the server turns it off for its own connections. **That doesn't work through a connection pooler,** such as PgBouncer or a hosted database's pooled URL. The server then logs "couldn't turn off the JIT" and starts anyway, and you should run `alter role ledger set jit = off`, with your role's name.
+
+Searches also rely on Postgres's statistics, which autovacuum renews once a table has grown by a tenth. Until those know of a new team, its searches by objective can be very slow, or run out of time. So run `analyze` after you load many events for one.
 
 The admin adds a team and a member, and issues the member's token:
 
@@ -95,4 +99,5 @@ A proof sees which statements are sent to Postgres, but not what they do there. 
 - A write that's waiting for its team, or for its own body, isn't saved once its token is replaced or its member is removed.
 - While one team runs 16 very slow searches or downloads, another can search, save a view and download it. Several teams that do that together can still hold up the rest. A team's 150 ordinary requests at once are all answered.
 - Each route that the server has, apart from `/healthz`, refuses unknown parameters and other routes', and saves nothing. It reads each of its own.
+- On a team of 30,000 events, in a database with its default settings and fresh statistics, searches, views and downloads are about as quick as with the JIT turned off by hand. The server also starts and answers through a stand-in for a pooler, but hasn't been tried with a real one.
 - Thousands of generated requests get no 500.

@@ -6,6 +6,7 @@ import keys
 import settings
 import sql
 import system
+import tasks
 import server/config
 import server/db { Db }
 import server/http
@@ -70,6 +71,31 @@ fn add_routes(edit router: http.Router<Bearer>) {
   router.health("/healthz", () => true)
 }
 
+// Postgres's JIT can spend seconds compiling a search that runs in a tenth of one, so each session
+// starts with it off. Poolers refuse that setting, each in its own way, so if it can't be used for
+// any reason, the address is used as it was given.
+fn open_database() -> db.Database {
+  url = settings.postgres("DATABASE_URL") else fail config.invalid("DATABASE_URL", "it isn't set")
+  var as_given = connect(url)
+  as_given.migrate<database.Migrations>()
+
+  without_jit = connect(url.with_setting("jit", "off"))
+  with Db = without_jit {
+    _ = tasks.limit_waits(10s, () => db.one<Int>("select 1")) catch _ {
+      Log.line("couldn't turn off the JIT, so going on with the database's setting (see README.md)")
+      return as_given
+    }
+  }
+
+  without_jit
+}
+
+fn connect(url: settings.Postgres) -> db.Database {
+  var opened = db.open(url, db.all_read_committed())
+  if settings.int("SQL_POOL", min: 1, max: 256) is some(size) { opened.set_max_connections(size) }
+  opened
+}
+
 // HOSTS lists the names that the server answers to, and DATABASE_URL names the database.
 pub fn main() {
   system.private_file_modes()  // so that this machine's other users can't read what it saves
@@ -85,8 +111,7 @@ pub fn main() {
   // Check the settings first, since a migration can't be undone.
   http_config.validate(host)
 
-  var opened = db.open_from_settings(db.all_read_committed())
-  opened.migrate<database.Migrations>()
+  opened = open_database()
 
   // Up to four cores serve requests. They share what's created above, and the database's
   // connections. Each has its own copy of anything that's created inside this call.
