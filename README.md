@@ -69,6 +69,8 @@ A filter gets 400 if it names `objective` inside a test on `objective`, or on bo
 
 **A sort order** is a list of those fields, as in `category,-amount_cents`, where a minus means descending. The default is `-date,-number`.
 
+**A search can have 25 tests on objectives,** and one fewer for each sort key on them, so 24 if it's sorted by `objective.name`. More get 400, with "the query follows too many relations". For a long list, write `objective.name in ("Launch", "Hiring", …)`, which is one test. An `objective.any(…)` is usually one too, but if it has both `or` and `^`, each of its alternatives may count.
+
 ## What's proved, and what isn't
 A proof sees which statements are sent to Postgres, but not what they do there. So each one below stops at the SQL, and the database's rules and the tests take over.
 

@@ -119,6 +119,27 @@ test "a filter's values may be beyond anything that's stored" {
   })
 }
 
+test "a search has room for 25 tests and sort keys on objectives, and a list counts as one" {
+  with_server(() => {
+    ann = lead_with_events()
+    names = List.filled_by(99, at => if at == 0 { "'Launch'" } else { "'Goal {at}'" })
+    tests = names.map(name => "objective.name = {name}")
+    for (room, sort) in [
+      (25, "number"),
+      (24, "objective.name"),
+      (23, "objective.name,objective.id"),
+    ] {
+      expect found(ann, tests[..room].join(" or "), sort).sorted() == [1, 2, 5]
+
+      refused = ann.get(search_path(tests[..room + 1].join(" or "), sort))
+      expect refused.status() == 400
+      expect refused.text_at("error") == "the query follows too many relations"
+    }
+
+    expect found(ann, "objective.name in ({names.join(", ")})") == [1, 2, 5]
+  })
+}
+
 // ## Nested tests on objectives
 
 fn is_refused_as_nested(reply: Reply) -> Bool {
