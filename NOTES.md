@@ -1,17 +1,12 @@
 # Notes
 
 ## Open questions about the spec
-1. **Does a saved view pick up events that are recorded later?** The spec says that it "matches the same events as when it was saved", so it doesn't. But leads reuse views every month, so `?include_new=true` runs the same filter over later events too. Should that be the default?
-2. **What if more than one cent is left over?** The spec speaks of one. They all go to the objective listed first, so 101 cents split three ways is 35, 33 and 33.
-3. **Can an event be split across several teams' objectives?** The spec has teams own events, so it can't. Each team records its own part of a shared cost.
-4. **Under a filter on an objective, does a split event count in full?** It does. A page shows whole events, with all their shares, and its total is the sum of the amounts that it shows.
-5. **May finance staff do more than team leads?** The spec gives them no different rights, and says that a caller sees only their own team's spending. So both are just members of one team. Someone who works for two teams has two accounts.
-6. **Are names that look alike the same name?** They aren't. "Café" can be typed with one character for é or with two, and those are different categories or objectives, which a filter tells apart.
+None.
 
 ## Rules that must always hold
 1. Nobody sees or changes another team's events or objectives, however they filter or sort.
 2. The total under a page is the sum of the amounts on that page, to the cent.
-3. An event's shares add up to its amount, and the leftover goes to the objective listed first.
+3. An event's shares add up to its amount, and any leftover cents all go to the objective listed first.
 4. A saved view matches the same events as when it was saved, even if its filter would now be refused.
 5. A view's spreadsheet has all of that view's spending, and counts none of it twice.
 6. A request that's retried under the same idempotency key doesn't record the spending twice.
@@ -20,13 +15,19 @@
 9. No admin's or member's request is answered as though one of its query parameters hadn't been sent, on any route.
 
 ## Other rules
+- A view is frozen, and only looks at later events if it's read with `include_new`.
+- An event isn't split across teams. Each team records its own part of a shared cost.
+- A page shows and totals whole events, with all their shares, even under a filter on one objective.
+- There's one kind of member, so finance staff and team leads have the same rights. Someone who works for two teams has two accounts.
 - An event can't be edited or deleted, and an objective can't be renamed or deleted, since that would change what saved views match. To correct an event, record its negative with the same shares, and then the right one.
 - An amount is at most 10^12 cents either side of zero, and may be zero. An event has 1 to 50 objectives, none listed twice, and each weight is from 1 to 10^12.
 - A date may be in the future. Its year is from 1 to 9999.
 - Each team's events are numbered from 1, in the order that they were recorded.
 - A name or a category has 1 to 100 characters, with no space at either end. A category is any such text, and "Travel" isn't "travel", except to `contains`, `starts_with` and `like`, which ignore the case of ASCII letters.
+- Names that only look alike are different names, as "Café" is when its é is typed as one character or as two.
 - A name that's taken gets 409. A team's is unique among teams, an objective's in its team, and a view's among its member's views.
 - Another team's event, or another member's view, gets 404. Another team's objective in a new event gets the same 400 as one that doesn't exist.
+- How long a search takes needn't be hidden from other teams.
 - Events that tie in a sort are ordered by number, in the direction of the last sort key. A split event sorts by whichever of its objectives comes first in that order. Text sorts by the database's collation, but a filter's `<` and `>` compare its bytes.
 - A view belongs to the member who saved it, and is deleted with them. It can't be edited. Its filter and its sort order each have at most 10,000 bytes, and one that isn't valid is refused when it's saved.
 - A spreadsheet is CSV, with a line for each share, in cents. Text that a spreadsheet would run as a formula, or read as a number, gets a ' before it, and so does such a formula after a semicolon, a tab or a line break. A download has 30 minutes.
