@@ -144,5 +144,55 @@ pub Migrations is db.Schema {
       "saved_view",
       "not exists (select 1 from saved_view where id = old.id)",
     ),
+    // This is how many events a team had when the tables were last analyzed for it, if ever.
+    db.step(
+      "add_analyzed_events",
+      """
+        alter table team add column analyzed_events bigint not null default 0;
+        create function analyze_for(teams uuid[]) returns void language sql as $$
+          analyze event, share, objective;
+          update team set analyzed_events = (select max(number) from event where team_id = team.id)
+          where id = any(teams)
+        $$
+        """,
+    ).ignorable(),
+    // Autovacuum waits for a whole table to grow by a tenth, so this analyzes the tables once a
+    // team has 8,000 events, and whenever those double. It runs at the commit, when the shares are
+    // there too, and as the tables' owner, since nobody else may analyze them.
+    //
+    // It mustn't keep an event from being saved, so it gives up if it can't have its locks. If it
+    // outlasts the request, the sequence isn't rolled back, so a retry skips it. Either way, the
+    // team's next thousandth event tries again.
+    db.step(
+      "analyze_as_teams_grow",
+      """
+        create sequence last_analysis_tried as int minvalue -2147483648;
+        select set_config('search_path', current_setting('search_path') || ', pg_temp', true);
+        create function analyze_grown_team() returns trigger language plpgsql
+        security definer set search_path from current set lock_timeout = '2s' as $$
+        declare
+          attempt int := hashtext(new.team_id || ' ' || new.number);
+        begin
+          if new.number >= 2 * (select analyzed_events from team where id = new.team_id)
+            and attempt <> (select last_value from last_analysis_tried)
+          then
+            perform setval('last_analysis_tried', attempt);
+            perform analyze_for(array[new.team_id]);
+          end if;
+          return null;
+        exception when lock_not_available or deadlock_detected then
+          return null;
+        end $$;
+        create constraint trigger analyze_as_teams_grow after insert on event initially deferred
+        for each row when (new.number >= 8000 and new.number % 1000 = 0)
+        execute function analyze_grown_team()
+        """,
+    ).ignorable(),
+    db.step(
+      "analyze_large_teams",
+      """
+        select analyze_for(array_agg(team_id)) from event where number = 8000 having count(*) > 0
+        """,
+    ).ignorable(),
   ]
 }
