@@ -11,6 +11,7 @@ import ./access { Bearer, Events, Member, Objectives, Shares }
 import ./money { Cents, Weight, max_shares }
 import ./name { Name }
 import ./objectives { Objective }
+import ./plans
 import ./routes
 
 pub fn add_routes(edit router: http.Router<Bearer>) {
@@ -148,6 +149,7 @@ pub fn with_shares(edit tx: Tx, member: Member, rows: [EventRow]) -> List<Event>
     }
   }
 
+  plans.use_steady(edit tx)
   ids = rows.map(event => event.id)
   found = tx.all<ShareRow>("""
     select share.event_id, objective.id, objective.name, share.cents
@@ -187,6 +189,7 @@ fn match_shares(rows: [EventRow], take found: List<ShareRow>) -> List<Event> {
 
 // Returns the events that have these numbers, in that order.
 pub fn numbered(edit tx: Tx, member: Member, numbers: [Int]) -> List<Event> {
+  plans.use_steady(edit tx)
   rows = tx.all<EventRow>("""
     select * from {access.events(member)} where number = any({numbers})
     order by array_position({numbers}::bigint[], number)

@@ -9,6 +9,7 @@ import system
 import tasks
 import server/config
 import server/db { Db }
+import server/db_query
 import server/http
 import server/slots { SlotTable, Slots }
 import server/tables
@@ -60,6 +61,10 @@ claim never uses http.Router.adds except [
 
 // Only a view that's already saved can run a filter that would now be refused.
 claim never uses search.Search.saved_query except [search.Search.query, views.View.query]
+
+// These call `plans.choose` first. A search that's run without that can take minutes.
+claim never uses db_query.Query.page_in except [search.read_page, views.save_view]
+claim never uses db_query.Query.select except [spreadsheet.download_view]
 
 fn add_routes(edit router: http.Router<Bearer>) {
   teams.add_routes(edit router)

@@ -8,6 +8,7 @@ import server/http
 import ./access { Bearer, Member }
 import ./events { Event, EventRow }
 import ./paging { Paging, max_page_size }
+import ./plans
 import ./routes
 
 pub fn add_routes(edit router: http.Router<Bearer>) {
@@ -120,6 +121,7 @@ pub fn read_page(edit tx: Tx, member: Member, query: db_query.Query, paging: Pag
     }
   }
 
+  plans.choose(edit tx, member)
   page = query.page_in<EventRow>(edit tx, paging.page())
   EventPage(events.with_shares(edit tx, member, page.items), page.next)
 }

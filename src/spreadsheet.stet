@@ -10,12 +10,14 @@ import ./access { Bearer, Member, Views }
 import ./events { Event }
 import ./money { Cents }
 import ./paging { max_page_size }
+import ./plans
 import ./routes
 import ./turns { Work }
 import ./views { Scope }
 
 pub fn add_routes(edit router: http.Router<Bearer>) {
-  router.with(http.Options { time_limit: 30m }, group => {
+  // Listing a view's matches takes about 130 bytes for each, so this has room for 30 million.
+  router.with(http.Options { time_limit: 30m, memory: 4 << 30 }, group => {
     routes.stream(edit group, "GET /views/:id/events.csv", download_view)
   })
 }
@@ -54,8 +56,9 @@ fn download_view(member: Member, edit out: http.Stream, id: Id<Views>, scope: Sc
   view = db.snapshot(tx => views.find_view(member, edit tx, id))
   var numbers = List<Int>()
   Work.downloading.in_turn(member.team_id(), () => {
-    db.each_batch(view.query(member, scope).select<Match>(), matches => {
-      for each in matches { numbers.push(each.number) }
+    db.long_snapshot(edit numbers, (tx, found) => {
+      plans.choose(edit tx, member)
+      for each in tx.all(view.query(member, scope).select<Match>()) { found.push(each.number) }
     })
   })
 

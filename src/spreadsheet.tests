@@ -96,12 +96,12 @@ test "a download that fails after some of it was sent doesn't look whole" {
   })
 }
 
-test "a download has every event once, even if listing their numbers takes several batches" {
+test "a download of a large team has every event once" {
   set_time_limit(5m)
   with_server(() => {
     ann = new_lead("ann")
     _ = new_objective(ann, "Launch")
-    count = 10_000  // The database sends about 64 KB of numbers at a time.
+    count = 10_000  // That's enough for the team to be analyzed.
     insert_events(count, "travel")
     id = new_view(ann, "All", "", "amount_cents").text_at("id")
     lines = cells(ann.get("/views/{id}/events.csv"))

@@ -10,6 +10,7 @@ import ./access { Bearer, Member, Views }
 import ./events { EventRow }
 import ./name { Name }
 import ./paging { Paging }
+import ./plans
 import ./routes
 import ./search { EventPage, Search }
 
@@ -45,6 +46,7 @@ fn save_view(member: Member, edit tx: Tx, new: NewView) -> Created<View> {
   // Only Postgres can refuse some filters, so try this one. It's tried on no events, since the
   // team's other writes are waiting.
   trial = Search { filter: new.filter, sort: new.sort }.query(member, up_to: 0)
+  plans.choose(edit tx, member)
   _ = trial.page_in<EventRow>(edit tx, db.PageRequest { limit: 1 })
 
   // The team is locked, so every event that's committed after this view has a higher number.

@@ -48,7 +48,6 @@ def new_large_team():
     for n in range(OBJECTIVES):
         call(token, "/objectives", {"name": f"Goal {n}"})
 
-    # Postgres would analyze the tables by itself, within a minute or so.
     statements = f"""
         with added as (
           insert into event (team_id, number, date, category, amount_cents)
@@ -57,8 +56,7 @@ def new_large_team():
         insert into share
         select added.team_id, added.id, position, objective.id, 600 / (1 + number % 3)
         from added cross join generate_series(0, number % 3) position
-        join objective on name = 'Goal ' || (number + position * (1 + number / 50 % 24)) % {OBJECTIVES};
-        analyze team, member, objective, event, share"""
+        join objective on name = 'Goal ' || (number + position * (1 + number / 50 % 24)) % {OBJECTIVES}"""
     subprocess.run(["psql", "--quiet", "--command", statements, DATABASE_URL], check=True)
     return token
 

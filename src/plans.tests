@@ -1,0 +1,30 @@
+import keys
+import server/scenarios
+import ./scenes { new_lead, new_objective, new_view, search_path, send_sql, spend, with_server }
+
+with scenarios
+with Keys, keys.KeyChecks = scenes.test_keys()
+
+test "a team gets the same replies once it's been analyzed, and none of another team's spending" {
+  with_server(() => {
+    (ann, bo) = (new_lead("ann"), new_lead("bo"))
+    _ = scenes.spend_on_launch_and_hiring(ann)
+    _ = spend(bo, 9999, ["Launch", "Merger"].map(name => new_objective(bo, name)))
+
+    var paths = List<Text>()
+    for at, filter in [
+      "objective.name in ('Launch', 'Merger')",
+      "not objective.name = 'Hiring'",
+      "objective.any(name < ^category) or amount_cents = 9999",
+    ] {
+      view = "/views/{new_view(ann, "View {at}", filter, "-objective.name").text_at("id")}/events"
+      paths.append([search_path(filter, "objective.name"), view, "{view}.csv"])
+    }
+
+    steady = paths.map(path => ann.get(path).body)
+    expect steady.all(body => body.contains("Launch") and not body.contains("Merger"))
+
+    send_sql("select analyze_for(array_agg(id)) from team")
+    expect paths.map(path => ann.get(path).body) == steady
+  })
+}
