@@ -13,6 +13,7 @@ None.
 7. Once the admin has replaced a token or removed a member, nothing more is saved with that token.
 8. One team's slow searches don't hold up another team.
 9. No admin's or member's request is answered as though one of its query parameters hadn't been sent, on any route.
+10. A new team's searches, views and downloads are about as quick as an older team's of the same size, with no upkeep by hand.
 
 ## Other rules
 - A view is frozen, and only looks at later events if it's read with `include_new`.

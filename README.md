@@ -14,7 +14,11 @@ Leave SQL_POOL at 16 connections or more, since one team may use 10 at once.
 
 Postgres's JIT can spend seconds compiling a filter that tests many objectives, so the server turns it off for its own connections. **That doesn't work through a connection pooler,** such as PgBouncer or a hosted database's pooled URL. The server then logs "couldn't turn off the JIT" and starts anyway, and you should run `alter role ledger set jit = off`, with your role's name.
 
-Searches also rely on Postgres's statistics, which autovacuum renews once a table has grown by a tenth. Until those know of a new team, its searches by objective can be very slow, or run out of time. So run `analyze` after you load many events for one.
+A team's searches are quick as soon as its events are recorded, with no upkeep. Below 8,000 events, they use plans that don't depend on what Postgres's statistics say of the team. At 8,000, and whenever that doubles, the database analyzes its own tables, even if the events were loaded by SQL. These limits remain:
+- The one event that sets off an analysis waits for it, as do its team's other writes. That's about 0.2 seconds in a database of 100,000 events. If it outlasts the request, that gets 503, and a retry is saved without it.
+- If the analysis is cut off like that, or a long vacuum holds it up, it's tried again at the team's next thousandth event. Until one succeeds, a search by objective reads all of the team's events, which takes about 10 ms for each 10,000.
+- From 8,000 events on, Postgres can still misjudge a search, for old and new teams alike. Leaving out 25 objectives one by one takes about 3 seconds over 10,000 events, so write `not objective.name in (…)`. Its sample can also miss a team that has under a ten-thousandth of all events, whose searches by objective may then run out of time.
+- If the average team has only a handful of events, a large team's downloads are slower, at about 2 seconds for 10,000 events in place of 0.1.
 
 The admin adds a team and a member, and issues the member's token:
 
@@ -101,5 +105,7 @@ A proof sees which statements are sent to Postgres, but not what they do there. 
 - A write that's waiting for its team, or for its own body, isn't saved once its token is replaced or its member is removed.
 - While one team runs 16 very slow searches or downloads, another can search, save a view and download it. Several teams that do that together can still hold up the rest. A team's 150 ordinary requests at once are all answered.
 - Each route that the server has, apart from `/healthz`, refuses unknown parameters and other routes', and saves nothing. It reads each of its own.
-- On a team of 30,000 events, in a database with its default settings and fresh statistics, searches, views and downloads are about as quick as with the JIT turned off by hand. The server also starts and answers through a stand-in for a pooler, but hasn't been tried with a real one.
+- A new team's searches, views and downloads are quick, with no `analyze` by hand and autovacuum off. That covers ten kinds of search, and teams of 5 to 20,000 events, alone or beside large or small teams. Recording or reading one event takes it about as long as an older team. An older team's searches stay as quick when new ones join.
+- The tables are analyzed at a team's 8,000th event, when its events double, and on an upgrade if it was already that large. A team gets the same replies afterwards, and can go on recording if the analysis is held up or cut off.
+- On a team of 30,000 events, in a database with its default settings, searches, views and downloads are about as quick as with the JIT turned off by hand. The server also starts and answers through a stand-in for a pooler, but hasn't been tried with a real one.
 - Thousands of generated requests get no 500.
