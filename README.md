@@ -10,7 +10,7 @@ Build it with `stet build`. It needs a database on Postgres 14 or later, and cre
 
 It listens on 127.0.0.1:8080, unless you set HOST or PORT. HOSTS lists the domain names that it answers to.
 
-Leave SQL_POOL at 16 connections or more, since one team may use 10 at once.
+Leave SQL_POOL at 16 connections or more, since one team may use 10 at once. A download briefly takes about 130 bytes of memory for each of its events.
 
 Postgres's JIT can spend seconds compiling a filter that tests many objectives, so the server turns it off for its own connections. **That doesn't work through a connection pooler,** such as PgBouncer or a hosted database's pooled URL. The server then logs "couldn't turn off the JIT" and starts anyway, and you should run `alter role ledger set jit = off`, with your role's name.
 
