@@ -18,7 +18,14 @@ fn set_up_team(name: Str) -> Customer {
   goals = ["launch", "hiring"].map(goal => new_objective(lead, "{name} {goal}"))
   for cents in [101, 250] { _ = spend(lead, cents, goals, "{name} travel") }
   views = ["all", "more"].map(view => new_view(lead, "{name} {view}", "").text_at("id"))
-  for list in ["/objectives", "/events", "/views", "/views/{views[0]}/events"] {
+  for list in [
+    "/objectives",
+    "/events",
+    "/views",
+    "/views/{views[0]}/events",
+    "/totals",
+    "/views/{views[0]}/totals",
+  ] {
     _ = lead.get("{list}?after={lead.get("{list}?limit=1").text_at("next")}")
   }
 

@@ -21,6 +21,7 @@ import ./routes
 import ./search
 import ./spreadsheet
 import ./teams
+import ./totals
 import ./turns
 import ./views
 
@@ -63,7 +64,8 @@ claim never uses http.Router.adds except [
 claim never uses search.Search.saved_query except [search.Search.query, views.View.query]
 
 // These call `plans.choose` first. A search that's run without that can take minutes.
-claim never uses db_query.Query.page_in except [search.read_page, views.save_view]
+claim never uses db_query.Query.page_in except [search.read_page, totals.read_page, views.save_view]
+claim never uses db_query.Query.rows except [totals.read_page]
 claim never uses db_query.Query.select except [spreadsheet.download_view]
 
 fn add_routes(edit router: http.Router<Bearer>) {
@@ -72,6 +74,7 @@ fn add_routes(edit router: http.Router<Bearer>) {
   events.add_routes(edit router)
   search.add_routes(edit router)
   views.add_routes(edit router)
+  totals.add_routes(edit router)
   spreadsheet.add_routes(edit router)
   router.health("/healthz", () => true)
 }

@@ -1,4 +1,5 @@
 // Amounts of money, and how one is split across objectives.
+import error
 
 // Ten billion dollars. A full page of these still has a total that JavaScript reads exactly.
 pub const max_cents = 1_000_000_000_000
@@ -11,6 +12,23 @@ pub type Cents = Int where -max_cents <= it <= max_cents
 pub type Weight = Int where 1 <= it <= max_cents
 
 pub const max_shares = 50
+
+// The largest whole number that JavaScript reads exactly.
+const max_figure = (1 << 53) - 1
+
+// A sum of any number of amounts, as a reply or a download shows it.
+pub type Figure = Int where -max_figure <= it <= max_figure
+
+pub fn figure(cents: i128) -> Figure {
+  claim fails == (cents.abs() > 9_007_199_254_740_991)
+  claim if succeeds { result == cents }
+
+  if not (-max_figure <= cents <= max_figure) {
+    fail error.bad_request("a figure is too large to give exactly", code: "total_too_large")
+  }
+
+  Int(cents)
+}
 
 // What a weight is due, in whole cents. It's rounded toward zero.
 pub spec fn due(amount: Int, weight: Int, weights: [Weight]) -> Int {

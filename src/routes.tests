@@ -49,6 +49,15 @@ test "a view takes no filter, and its spreadsheet has no pages" {
   })
 }
 
+test "totals take no sort order, and a view's take no filter" {
+  with_server(() => {
+    ann = new_lead("ann")
+    view = new_view(ann, "All", "").text_at("id")
+    expect unknown_in(ann.get("/totals?sort=date")) == "sort"
+    expect unknown_in(ann.get("/views/{view}/totals?filter=true")) == "filter"
+  })
+}
+
 test "a parameter's name is exact, and only the health check ignores its query" {
   with_server(() => {
     ann = new_lead("ann")
@@ -85,6 +94,8 @@ table taken_by(route: Str) -> [Str] {
   "GET /events"                     => ["filter", "sort", "after", "limit"]
   "GET /views/:id/events"           => ["include_new", "after", "limit"]
   "GET /views/:id/events.csv"       => ["include_new"]
+  "GET /totals"                     => ["filter", "by", "after", "limit"]
+  "GET /views/:id/totals"           => ["include_new", "by", "after", "limit"]
   else                              => []
 }
 
@@ -93,6 +104,7 @@ const known_parameters: List<(Text, Text)> = [
   ("filter", "true"),
   ("sort", "number"),
   ("include_new", "true"),
+  ("by", "month"),
   ("after", ""),
   ("limit", "1"),
 ]

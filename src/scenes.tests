@@ -77,6 +77,70 @@ pub fn spend_on_launch_and_hiring(lead: TestClient) -> Text {
   launch
 }
 
+// Ann and Cy are in one team, and the ids are its objectives'. Bo is in another.
+pub data Review {
+  ann: TestClient,
+  cy: TestClient,
+  bo: TestClient,
+  launch: Text,
+  hiring: Text,
+  merger: Text,
+}
+
+// Ann records five events over three months, and Bo records one for a Launch of his own.
+pub fn spend_for_review() -> Review {
+  team = new_team("Growth")
+  (ann, cy, bo) = (new_member(team, "ann").client, new_member(team, "cy").client, new_lead("bo"))
+  [launch, hiring, merger] = ["Launch", "Hiring", "Merger"].map(name => new_objective(ann, name))
+    else panic("there are three")
+  unequal = [Part { objective_id: hiring, weight: 2 }, Part { objective_id: launch, weight: 1 }]
+  _ = spend(ann, 10001, [launch, hiring], "travel", "2027-01-05")
+  _ = spend(ann, 4000, [launch], "ads", "2027-01-31")
+  _ = spend_in_parts(ann, 900, unequal, "travel", "2027-02-01")
+  _ = spend(ann, -4000, [launch], "ads", "2027-01-31")
+  _ = spend(ann, 2500, [hiring], "software", "2026-12-31")
+  _ = spend(bo, 7777, [new_objective(bo, "Launch")], "travel", "2027-01-05")
+  Review { ann, cy, bo, launch, hiring, merger }
+}
+
+// Gives an objective `count` more events of `cents` each, much faster than requests would.
+pub fn spend_many(objective_id: Str, count: Int, cents: Int, date: Str = "2027-01-05") {
+  send_sql("""
+    with goal as (select * from objective where id::text = {objective_id}),
+    added as (
+      insert into event (team_id, number, date, category, amount_cents)
+      select team_id, step + (select count(*) from event where team_id = goal.team_id),
+        {date}::text::date, 'travel', {cents}
+      from goal, generate_series(1, {count}::bigint) step returning *)
+    insert into share select added.team_id, added.id, 0, goal.id, amount_cents from added, goal
+    """)
+}
+
+// Returns each of a page's items as its values, in order, with an objective as its name.
+pub fn items_in(page: Reply) -> List<Text> {
+  expect page.status() == 200
+  json.parse(page.body).at("items").items().map(item => {
+    item.entries()
+      .map(field => {
+        if field.name == "objective" {
+          field.value.at("name").text()
+        } else {
+          field.value.as_text() else "{field.value.int()}"
+        }
+      })
+      .join(" ")
+  })
+}
+
+// Returns the total of a page of totals or budgets, and that of all the pages.
+pub fn totals_in(page: Reply) -> (Int, Int) {
+  (page.int_at("total_cents"), page.int_at("all_pages_cents"))
+}
+
+pub fn is_too_large(reply: Reply) -> Bool {
+  reply.status() == 400 and reply.text_at("code") == "total_too_large"
+}
+
 // Returns a page's events, by number, and its total.
 pub fn summary(page: Reply) -> (List<Int>, Int) {
   (ints_in(page, "items", "number"), page.int_at("total_cents"))

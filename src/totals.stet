@@ -1,0 +1,198 @@
+// Adding up the events that match a filter, by objective, category and month.
+import error
+import filters
+import json { Json }
+import sql { Row }
+import time { Date, YearMonth }
+import server/db { Tx }
+import server/db_query { column }
+import server/http
+import server/row
+import server/row_ids { Id }
+import ./access { Bearer, Member, Objectives, Views }
+import ./events { EventRow }
+import ./money { Figure }
+import ./objectives { Objective }
+import ./paging { Paging }
+import ./plans
+import ./routes
+import ./search { Search }
+import ./views { Scope }
+
+pub fn add_routes(edit router: http.Router<Bearer>) {
+  routes.query(edit router, "GET /totals", list_totals)
+  routes.query(edit router, "GET /views/:id/totals", list_view_totals)
+}
+
+// ## What's asked for
+
+// Totals have an order of their own, so this is a search with no sort order.
+pub data Filter is http.Query { filter: Text = "" }
+
+pub fn Filter.query(self, member: Member) -> db_query.Query {
+  Search { filter: @filter }.query(member)
+}
+
+pub type Key = objective | category | month
+
+pub data Grouping is http.Query { by: Text = "" }
+
+pub fn Grouping.keys(self) -> List<Key> {
+  if @by.is_blank() { return [:objective] }
+
+  keys = @by.split(',').map(name => {
+    error.check_field("by", Key.from_name(name), "can only list objective, category and month")
+  })
+
+  if keys.any(key => keys.count(other => other == key) > 1) {
+    fail error.with_field(error.bad_request("lists a key twice"), "by")
+  }
+
+  keys
+}
+
+// ## Adding up
+
+// Some of an event's cents. A line has at most one part of each event, so it can count its parts.
+data Part is Row {
+  objective_id: Id<Objectives>?,
+  objective: Text?,
+  category: Text,
+  date: Date,
+  cents: Int,
+}
+
+// An event's shares add up to its amount, so they're only read to tell its objectives apart.
+// The cast is for `stet test`, which takes the id of a filter's rows to be text.
+fn parts_of(member: Member, matching: sql.Rows<EventRow>, by: [Key]) -> sql.Rows<Part> {
+  if by.has(:objective) {
+    """
+      select share.objective_id, objective.name as objective, event.category, event.date, share.cents
+      from {matching} event
+      join {access.shares(member)} on share.event_id = event.id::uuid
+      join {access.objectives(member)} on objective.id = share.objective_id
+      """
+  } else {
+    """
+      select null::uuid as objective_id, null::text as objective, category, date, amount_cents as cents
+      from {matching} event
+      """
+  }
+}
+
+// A line, as the database adds it up. It only has the keys that were asked for, and its month is
+// the first day of that.
+data Sum is Row {
+  objective_id: Id<Objectives>?,
+  objective: Text?,
+  category: Text?,
+  month: Date?,
+  cents: i128,
+  events: Int,
+}
+
+// The lines are a query of their own, so that they're sorted and paged just as events are.
+fn sums_of(member: Member, matching: sql.Rows<EventRow>, by: [Key]) -> db_query.Query {
+  sums: sql.Rows<Sum> = """
+    select objective_id, objective,
+      case when {by.has(:category)} then category end as category,
+      case when {by.has(:month)} then date_trunc('month', date::timestamp)::date end as month,
+      sum(cents) as cents, count(*) as events
+    from {parts_of(member, matching, by)} part group by 1, 2, 3, 4
+    """
+
+  order = by.map(key => filters.Sort { path: [key.name] })
+  db_query.build(
+    "sums",
+    filters.everything(),
+    order,
+    _ => db_query.table(
+      sums,
+      fields: [
+        column("objective_id", :uuid),
+        column("objective", :text),
+        column("category", :text),
+        column("month", :date),
+        column("cents", :decimal),
+        column("events", :int),
+      ],
+      rule: filters.everything(),
+      key: by.map(key => copy key.name),
+    ),
+  )
+}
+
+pub data Total is Json {
+  objective: Objective?,
+  category: Text?,
+  month: YearMonth?,
+  cents: Figure,
+  events: Int,
+}
+
+fn Sum.total(self) -> Total {
+  Total {
+    objective: if (@objective_id, @objective) is (some(id), some(name)) {
+      Objective { id, name }
+    } else {
+      none
+    },
+    category: @category,
+    month: @month?.year_month(),
+    cents: money.figure(@cents),
+    events: @events,
+  }
+}
+
+// ## Pages
+
+data TotalPage is Json {
+  items: List<Total>,
+  total_cents: Figure,
+  all_pages_cents: Figure,
+  next: Text?,
+}
+
+fn read_page(
+  edit tx: Tx,
+  member: Member,
+  query: db_query.Query,
+  by: [Key],
+  paging: Paging,
+) -> TotalPage {
+  plans.choose(edit tx, member)
+  matching = query.rows<EventRow>()
+  page = sums_of(member, matching, by).page_in<Sum>(edit tx, paging.page())
+  all_pages =
+    row.required(tx.one<i128>("select coalesce(sum(amount_cents), 0) from {matching} event"))
+
+  items = page.items.map(sum => sum.total())
+  TotalPage {
+    total_cents: money.figure(items.sum(total => total.cents)),
+    all_pages_cents: money.figure(all_pages),
+    items,
+    next: page.next,
+  }
+}
+
+fn list_totals(
+  member: Member,
+  edit tx: Tx,
+  filter: Filter,
+  grouping: Grouping,
+  paging: Paging,
+) -> TotalPage {
+  read_page(edit tx, member, filter.query(member), grouping.keys(), paging)
+}
+
+fn list_view_totals(
+  member: Member,
+  edit tx: Tx,
+  id: Id<Views>,
+  scope: Scope,
+  grouping: Grouping,
+  paging: Paging,
+) -> TotalPage {
+  view = views.find_view(member, edit tx, id)
+  read_page(edit tx, member, view.query(member, scope), grouping.keys(), paging)
+}
