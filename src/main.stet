@@ -65,8 +65,8 @@ claim never uses search.Search.saved_query except [search.Search.query, views.Vi
 
 // These call `plans.choose` first. A search that's run without that can take minutes.
 claim never uses db_query.Query.page_in except [search.read_page, totals.read_page, views.save_view]
-claim never uses db_query.Query.rows except [totals.read_page]
-claim never uses db_query.Query.select except [spreadsheet.download_view]
+claim never uses db_query.Query.rows except [totals.read_page, totals.all_sums]
+claim never uses db_query.Query.select except [spreadsheet.download_view, totals.all_sums]
 
 fn add_routes(edit router: http.Router<Bearer>) {
   teams.add_routes(edit router)

@@ -49,11 +49,12 @@ test "a view takes no filter, and its spreadsheet has no pages" {
   })
 }
 
-test "totals take no sort order, and a view's take no filter" {
+test "totals take no sort order, their spreadsheet has no pages, and a view's take no filter" {
   with_server(() => {
     ann = new_lead("ann")
     view = new_view(ann, "All", "").text_at("id")
     expect unknown_in(ann.get("/totals?sort=date")) == "sort"
+    expect unknown_in(ann.get("/totals.csv?limit=5")) == "limit"
     expect unknown_in(ann.get("/views/{view}/totals?filter=true")) == "filter"
   })
 }
@@ -96,6 +97,8 @@ table taken_by(route: Str) -> [Str] {
   "GET /views/:id/events.csv"       => ["include_new"]
   "GET /totals"                     => ["filter", "by", "after", "limit"]
   "GET /views/:id/totals"           => ["include_new", "by", "after", "limit"]
+  "GET /totals.csv"                 => ["filter", "by"]
+  "GET /views/:id/totals.csv"       => ["include_new", "by"]
   else                              => []
 }
 

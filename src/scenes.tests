@@ -1,4 +1,5 @@
 // Helpers for tests that run the real server beside an empty database, on a simulated network.
+import csv
 import error
 import json
 import keys { FakeKeys }
@@ -135,6 +136,13 @@ pub fn items_in(page: Reply) -> List<Text> {
 // Returns the total of a page of totals or budgets, and that of all the pages.
 pub fn totals_in(page: Reply) -> (Int, Int) {
   (page.int_at("total_cents"), page.int_at("all_pages_cents"))
+}
+
+// Returns a download's rows, from its header on, with no quotes around their cells.
+pub fn rows_in(download: Reply) -> List<Text> {
+  expect download.status() == 200 and download.header("content-type") == "text/csv; charset=utf-8"
+  expect download.body.starts_with("\u{feff}")
+  csv.rows(download.body.trim_prefix("\u{feff}"), ',').map(cells => cells.join(","))
 }
 
 pub fn is_too_large(reply: Reply) -> Bool {

@@ -1,8 +1,11 @@
-// Downloading a saved view as CSV.
+// Downloading a saved view, or totals, as CSV.
 import csv
+import error
 import sql { Row }
+import tasks
 import time { Date }
-import server/db
+import server/db { Tx }
+import server/db_query
 import server/http
 import server/row_ids { Id }
 import server/sheets
@@ -12,6 +15,7 @@ import ./money { Cents }
 import ./paging { max_page_size }
 import ./plans
 import ./routes
+import ./totals { Filter, Grouping, Key, Total }
 import ./turns { Work }
 import ./views { Scope }
 
@@ -19,8 +23,12 @@ pub fn add_routes(edit router: http.Router<Bearer>) {
   // Listing a view's matches takes about 130 bytes for each, so this has room for 30 million.
   router.with(http.Options { time_limit: 30m, memory: 4 << 30 }, group => {
     routes.stream(edit group, "GET /views/:id/events.csv", download_view)
+    routes.stream(edit group, "GET /totals.csv", download_totals)
+    routes.stream(edit group, "GET /views/:id/totals.csv", download_view_totals)
   })
 }
+
+// ## A view's events
 
 // A line is one share. It leaves out the event's whole amount, which a sum would count once for
 // each share.
@@ -76,5 +84,85 @@ fn download_view(member: Member, edit out: http.Stream, id: Id<Views>, scope: Sc
 
       to.add(sheet.take_text())
     }
+  })
+}
+
+// ## Totals
+
+fn download_totals(member: Member, edit out: http.Stream, filter: Filter, grouping: Grouping) {
+  send_totals(member, edit out, "totals", filter.query(member), grouping.keys())
+}
+
+fn download_view_totals(
+  member: Member,
+  edit out: http.Stream,
+  id: Id<Views>,
+  scope: Scope,
+  grouping: Grouping,
+) {
+  view = db.snapshot(tx => views.find_view(member, edit tx, id))
+  send_totals(member, edit out, "{view.name} totals", view.query(member, scope), grouping.keys())
+}
+
+fn send_totals(member: Member, edit out: http.Stream, name: Str, query: db_query.Query, by: [Key]) {
+  sums = read_in_turn(member, tx => totals.all_sums(edit tx, member, query, by))
+  keys =
+    by.map(key => Column { name: key.name, format: if key is :month { :general } else { :words } })
+  columns = keys + [Column { name: "cents" }, Column { name: "events" }]
+  send_report(edit out, name, columns, sums, sum => total_cells(sum.total(), by))
+}
+
+fn total_cells(total: Total, by: [Key]) -> List<Text> {
+  keys = by.map(key => {
+    cell: Text? = match key {
+      :objective => total.objective?.name
+      :category => total.category
+      :month => total.month.map(month => "{month.first_day()}")
+    }
+
+    cell else panic("a line has each key that was asked for")
+  })
+
+  keys + ["{total.cents}", "{total.events}"]
+}
+
+// ## Sending a report
+
+// A figure's column is `:general`, so it's always plain digits. `write_record` would put a ' before
+// one that has 16, and a spreadsheet's sum would then leave it out.
+data Column { name: Text, format: csv.ColumnFormat = :general }
+
+// Reads a report's rows from one snapshot, in one of the team's turns.
+fn read_in_turn<R: Owned>(
+  member: Member,
+  find: concurrent fn(edit Tx) -> List<R> fails error.Error,
+) -> List<R> {
+  var rows = List<R>()
+  Work.downloading.in_turn(member.team_id(), () => {
+    db.long_snapshot(edit rows, (tx, found) => found = find(edit tx))
+  })
+
+  rows
+}
+
+// The whole sheet is written before any of it is sent, since its last row may get it refused.
+fn send_report<R>(
+  edit out: http.Stream,
+  name: Str,
+  columns: [Column],
+  rows: [R],
+  cells_of: fn(R) -> List<Text> fails error.Error,
+) {
+  var sheet = csv.Writer.for_people(',', columns.map(column => column.format))
+  sheet.write_row(columns.map(column => copy column.name))
+  var pieces: List<Text> = ["\u{feff}{sheet.take_text()}"]
+  for batch in rows.chunks(max_page_size) {
+    if not tasks.yield_now() { fail error.stopped("the download was stopped") }
+    for each in batch { sheet.write_row(cells_of(each)) }
+    pieces.push(sheet.take_text())
+  }
+
+  out.send_with(http.bytes(200, sheets.content_type, []).as_attachment("{name}.csv"), to => {
+    for piece in pieces { to.add(piece) }
   })
 }

@@ -1,7 +1,8 @@
 import keys
 import server/scenarios { Reply }
 import ./scenes {
-  new_lead, new_member, new_objective, new_team, new_view, send_sql, spend, with_server,
+  new_lead, new_member, new_objective, new_team, new_view, rows_in, send_sql, spend, spend_many,
+  is_too_large, with_server,
 }
 
 with scenarios
@@ -118,4 +119,48 @@ test "any line can be written, and reads back as one row with its cents" (line: 
   sheet.write_record(line)
   rows = csv.rows(sheet.take_text(), ',')
   expect rows.size == 2 and rows[1].size == 5 and rows[1][4] == "{line.cents}"
+}
+
+// ## Totals
+
+test "text in the totals is guarded just as it is among a view's events" {
+  with_server(() => {
+    ann = new_lead("ann")
+    for text in ["=1+1", "007", "-5", "1E5", "true", "12", "a;@b", "Zoë, \"big\"\nplan"] {
+      _ = spend(ann, -100, [new_objective(ann, text)], text)
+    }
+
+    path = "/views/{new_view(ann, "All", "", "category").text_at("id")}"
+    guarded = cells(ann.get("{path}/events.csv")).map(line => "{line[2]},{line[3]},-100,1")
+    expect guarded.has("'007,'007,-100,1") and guarded.has("'=1+1,'=1+1,-100,1")
+    expect rows_in(ann.get("{path}/totals.csv?by=category,objective"))[1..] == guarded
+  })
+}
+
+test "a download of totals is whole or fails, whatever goes wrong" {
+  set_time_limit(5m)
+  with_server(() => {
+    ann = new_lead("ann")
+    _ = spend(ann, 101, ["Launch", "Hiring"].map(name => new_objective(ann, name)))
+    download = simulate(() => ann.get("/totals.csv"))
+    if download.end is :status(200) {
+      expect rows_in(download) == ["objective,cents,events", "Hiring,50,1", "Launch,51,1"]
+    }
+  })
+}
+
+test "a long download gets 400 if only its last line is too large" {
+  set_time_limit(5m)
+  with_server(() => {
+    // The lines before it are over the 64 KB that the server holds back.
+    ann = new_lead("ann")
+    goal = new_objective(ann, "💶".repeat(100))
+    for year in 1001..=1000 + max_page_size { spend_many(goal, 1, 100, "{year}-01-01") }
+    spend_many(goal, 9007, money.max_cents)
+    path = "/totals.csv?by=objective,month"
+    expect rows_in(ann.get(path)).size == max_page_size + 2
+
+    spend_many(goal, 1, money.max_cents)
+    expect is_too_large(ann.get(path))
+  })
 }

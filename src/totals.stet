@@ -82,7 +82,7 @@ fn parts_of(member: Member, matching: sql.Rows<EventRow>, by: [Key]) -> sql.Rows
 
 // A line, as the database adds it up. It only has the keys that were asked for, and its month is
 // the first day of that.
-data Sum is Row {
+pub data Sum is Row {
   objective_id: Id<Objectives>?,
   objective: Text?,
   category: Text?,
@@ -122,6 +122,12 @@ fn sums_of(member: Member, matching: sql.Rows<EventRow>, by: [Key]) -> db_query.
   )
 }
 
+// Returns all of the lines, in order.
+pub fn all_sums(edit tx: Tx, member: Member, query: db_query.Query, by: [Key]) -> List<Sum> {
+  plans.choose(edit tx, member)
+  tx.all(sums_of(member, query.rows<EventRow>(), by).select<Sum>())
+}
+
 pub data Total is Json {
   objective: Objective?,
   category: Text?,
@@ -130,7 +136,7 @@ pub data Total is Json {
   events: Int,
 }
 
-fn Sum.total(self) -> Total {
+pub fn Sum.total(self) -> Total {
   Total {
     objective: if (@objective_id, @objective) is (some(id), some(name)) {
       Objective { id, name }

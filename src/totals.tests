@@ -3,7 +3,7 @@ import keys
 import server/scenarios
 import ./money { max_cents }
 import ./scenes {
-  Review, is_too_large, items_in, new_lead, new_objective, new_view, search_path, spend,
+  Review, is_too_large, items_in, new_lead, new_objective, new_view, rows_in, search_path, spend,
   spend_for_review, spend_many, totals_in, with_server,
 }
 
@@ -56,6 +56,7 @@ test "a filter chooses whole events" {
 
     rent = ann.get(totals_path(`category = "rent"`))
     expect items_in(rent).is_empty() and totals_in(rent) == (0, 0)
+    expect rows_in(ann.get("/totals.csv?filter=false")) == ["objective,cents,events"]
   })
 }
 
@@ -72,7 +73,20 @@ test "a view's totals are for its own events, and only for its owner" {
     with_new = ann.get("{path}?include_new=true")
     expect items_in(with_new) == ["Hiring 5600 2", "Launch 5301 2", "Merger 100 1"]
     expect totals_in(with_new) == (11001, 11001)
-    expect cy.get(path).status() == 404 and bo.get(path).status() == 404
+
+    download = ann.get("{path}.csv?by=month,objective")
+    expect download.header("content-disposition").contains("Travel totals.csv")
+    expect rows_in(download) == [
+      "month,objective,cents,events",
+      "2027-01-01,Hiring,5000,1",
+      "2027-01-01,Launch,5001,1",
+      "2027-02-01,Hiring,600,1",
+      "2027-02-01,Launch,300,1",
+    ]
+
+    for other in [cy, bo] {
+      expect other.get(path).status() == 404 and other.get("{path}.csv").status() == 404
+    }
   })
 }
 
@@ -87,6 +101,7 @@ test "the first and the last month have lines of their own" {
     first = ann.get("/totals?by=month&limit=1")
     expect items_in(first) == ["0001-01 10 2"]
     expect items_in(ann.get("/totals?by=month&after={first.text_at("next")}")) == ["9999-12 5 1"]
+    expect rows_in(ann.get("/totals.csv?by=month"))[1..] == ["0001-01-01,10,2", "9999-12-01,5,1"]
   })
 }
 
@@ -97,8 +112,9 @@ test "a key that's unknown or repeated gets 400, and so does a page that isn't v
       for by in [
         "date", "month,month", "month,category,month", "Month", "month,", ",", "-month", "cents",
       ] {
-        refused = ann.get("{path}?by={by}")
-        expect refused.status() == 400 and refused.text_at("field") == "by"
+        for refused in [ann.get("{path}?by={by}"), ann.get("{path}.csv?by={by}")] {
+          expect refused.status() == 400 and refused.text_at("field") == "by"
+        }
       }
 
       for query in ["after=nonsense", "limit=0", "limit=201"] {
@@ -135,11 +151,12 @@ test "totals accept and refuse just the filters that a search does" {
 
     for filter in odd + wide + long + deep {
       (events, totals) = (ann.get(search_path(filter)), ann.get(totals_path(filter)))
-      expect totals.status() == events.status()
+      download = ann.get("/totals.csv?filter={filter.percent_encode()}")
+      expect totals.status() == events.status() and download.status() == events.status()
       if events.status() == 200 {
         expect totals.int_at("total_cents") == events.int_at("total_cents")
       } else {
-        expect totals.body == events.body
+        expect totals.body == events.body and download.body == events.body
       }
     }
   })
@@ -152,12 +169,12 @@ test "a total that's too large to be exact is refused" {
   with_server(() => {
     ann = new_lead("ann")
     spend_many(new_objective(ann, "Launch"), 9008, max_cents)
-    expect is_too_large(ann.get("/totals"))
+    expect is_too_large(ann.get("/totals")) and is_too_large(ann.get("/totals.csv"))
     expect items_in(ann.get(totals_path("number <= 9007"))) == ["Launch 9007000000000000 9007"]
   })
 }
 
-test "a page is refused just if one of its own figures is too large, to the cent" {
+test "a page or a download is refused just if one of its own figures is too large, to the cent" {
   set_time_limit(5m)
   sign = each(1, -1)
   with_server(() => {
@@ -171,6 +188,7 @@ test "a page is refused just if one of its own figures is too large, to the cent
     // Only the total of all the pages is too large.
     _ = spend(ann, sign, [a])
     expect is_too_large(ann.get("/totals?limit=1"))
+    expect rows_in(ann.get("/totals.csv"))[1..] == ["A,{sign},1", "B,{largest},9008"]
 
     // Only the page's total is.
     _ = spend(ann, -5 * sign, [c])
@@ -179,7 +197,7 @@ test "a page is refused just if one of its own figures is too large, to the cent
 
     // Only B's line is.
     _ = spend(ann, sign, [b])
-    expect is_too_large(ann.get("/totals"))
+    expect is_too_large(ann.get("/totals")) and is_too_large(ann.get("/totals.csv"))
     expect totals_in(ann.get("/totals?limit=1")) == (sign, largest - 3 * sign)
   })
 }
