@@ -191,6 +191,16 @@ Shares is tables.OfTenant {
 
 pub fn shares(member: Member) -> sql.Writable<Shares> { Shares.writable(member.team) }
 
+pub type Budgets {}
+
+Budgets is tables.OfTenant {
+  Tenant = Teams
+  name = "budget"
+  tenant_column = "team_id"
+}
+
+pub fn budgets(member: Member) -> sql.Writable<Budgets> { Budgets.writable(member.team) }
+
 pub type Views {}
 
 Views is tables.OfAuthor {

@@ -5,7 +5,7 @@ import server/request_search
 import server/scenarios
 import server/two_worlds
 import ./scenes {
-  Part, admin, breaks_constraint, new_lead, new_member, new_objective, new_team, new_view,
+  Part, admin, breaks_constraint, budget, new_lead, new_member, new_objective, new_team, new_view,
   numbers_at, search_path, spend, spend_in_parts, with_server,
 }
 
@@ -17,6 +17,9 @@ fn set_up_team(name: Str) -> Customer {
   (lead, leaver) = (new_member(team_id, name).client, new_member(team_id, "{name} the leaver"))
   goals = ["launch", "hiring"].map(goal => new_objective(lead, "{name} {goal}"))
   for cents in [101, 250] { _ = spend(lead, cents, goals, "{name} travel") }
+  for month in ["2027-01", "2027-02"] { _ = budget(lead, goals[0], month, 5000) }
+  _ = budget(lead, goals[1], "2027-01", 300)
+  _ = lead.delete("/objectives/{goals[1]}/budgets/2027-01")
   views = ["all", "more"].map(view => new_view(lead, "{name} {view}", "").text_at("id"))
   for list in [
     "/objectives",
@@ -24,6 +27,7 @@ fn set_up_team(name: Str) -> Customer {
     "/views",
     "/views/{views[0]}/events",
     "/totals",
+    "/objectives/{goals[0]}/budgets",
     "/views/{views[0]}/totals",
   ] {
     _ = lead.get("{list}?after={lead.get("{list}?limit=1").text_at("next")}")

@@ -194,5 +194,18 @@ pub Migrations is db.Schema {
         select analyze_for(array_agg(team_id)) from event where number = 8000 having count(*) > 0
         """,
     ).ignorable(),
+    // A month is kept as YYYY-MM, whose bytes are in the order of the months.
+    db.step(
+      "create_budget",
+      """
+        create table budget (
+          team_id uuid not null references team,
+          objective_id uuid not null,
+          month text collate "C" not null check (month ~ '^[0-9]\{4}-(0[1-9]|1[0-2])$'),
+          cents bigint not null,
+          primary key (team_id, objective_id, month),
+          foreign key (team_id, objective_id) references objective (team_id, id))
+        """,
+    ).ignorable(),
   ]
 }

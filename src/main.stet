@@ -14,6 +14,7 @@ import server/http
 import server/slots { SlotTable, Slots }
 import server/tables
 import ./access { Bearer, Role }
+import ./budgets
 import ./database
 import ./events
 import ./objectives
@@ -75,6 +76,7 @@ fn add_routes(edit router: http.Router<Bearer>) {
   search.add_routes(edit router)
   views.add_routes(edit router)
   totals.add_routes(edit router)
+  budgets.add_routes(edit router)
   spreadsheet.add_routes(edit router)
   router.health("/healthz", () => true)
 }

@@ -3,7 +3,7 @@ import keys
 import server/scenarios { Reply, TestClient, anonymous, fill_in_path, served_routes }
 import server/test_db
 import ./scenes {
-  Part, admin, named, new_lead, new_member, new_team, new_view, search_path,
+  Part, admin, budget, named, new_lead, new_member, new_team, new_view, search_path,
   spend_on_launch_and_hiring, summary, with_server, with_token,
 }
 
@@ -95,6 +95,7 @@ table taken_by(route: Str) -> [Str] {
   "GET /events"                     => ["filter", "sort", "after", "limit"]
   "GET /views/:id/events"           => ["include_new", "after", "limit"]
   "GET /views/:id/events.csv"       => ["include_new"]
+  "GET /objectives/:id/budgets"     => ["after", "limit"]
   "GET /totals"                     => ["filter", "by", "after", "limit"]
   "GET /views/:id/totals"           => ["include_new", "by", "after", "limit"]
   "GET /totals.csv"                 => ["filter", "by"]
@@ -143,16 +144,20 @@ fn examples() -> List<Example> {
   launch = spend_on_launch_and_hiring(ann)
   event = ann.get("/events").text_at("items.0.id")
   view = new_view(ann, "All", "").text_at("id")
+  _ = budget(ann, launch, "2027-01", 5000)
 
   served_routes().filter(((_, pattern)) => pattern != "/healthz").map(((method, pattern)) => {
     (sender, id) = match pattern.split('/').get(1) else "" {
       "teams" => (admin(), team)
       "members" => (admin(), bo.id)
+      "objectives" => (ann, launch)
       "views" => (ann, view)
       else => (ann, event)
     }
 
-    body = if method != "POST" {
+    body = if method == "PUT" {
+      `{"cents":8000}`
+    } else if method != "POST" {
       ""
     } else if pattern == "/events" {
       new_event(launch)
@@ -160,7 +165,8 @@ fn examples() -> List<Example> {
       named("New")
     }
 
-    Example { sender, method, pattern, path: fill_in_path(pattern, [id])[0], body }
+    path = fill_in_path(pattern.replace(":month", "2027-01"), [id])[0]
+    Example { sender, method, pattern, path, body }
   })
 }
 
@@ -168,7 +174,7 @@ fn stored() -> List<List<Text?>> {
   test_db.rows("""
     select team::text from team union select member::text from member
     union select objective::text from objective union select event::text from event
-    union select saved_view::text from saved_view order by 1
+    union select saved_view::text from saved_view union select budget::text from budget order by 1
     """)
 }
 

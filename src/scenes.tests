@@ -117,6 +117,16 @@ pub fn spend_many(objective_id: Str, count: Int, cents: Int, date: Str = "2027-0
     """)
 }
 
+pub fn budget(lead: TestClient, objective_id: Str, month: Str, cents: Int) -> Reply {
+  lead.put("/objectives/{objective_id}/budgets/{month}", json.object().put("cents", cents).finish())
+}
+
+// These are written as they'd be in a URL.
+pub const not_months: List<Text> = [
+  "2027-13", "2027-00", "2027-1", "0000-01", "10000-01", "-001-01", "%2B027-01", "2027-01-01",
+  "202701", "2027-01%20", "2027-01.csv",
+]
+
 // Returns each of a page's items as its values, in order, with an objective as its name.
 pub fn items_in(page: Reply) -> List<Text> {
   expect page.status() == 200

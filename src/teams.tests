@@ -3,7 +3,8 @@ import tasks
 import server/scenarios { TestClient, anonymous, set_peer, wait }
 import server/test_db
 import ./scenes {
-  Person, new_member, new_team, admin, named, new_lead, new_objective, new_view, spend, with_server,
+  Person, new_member, new_team, admin, budget, named, new_lead, new_objective, new_view, spend,
+  with_server,
 }
 
 with scenarios
@@ -104,7 +105,8 @@ test "a token that's replaced while its request waits for the team's lock record
 fn written() -> List<List<Text?>> {
   test_db.rows("""
     select id from objective where name not like 'Busy %'
-    union select id from event union select id from saved_view order by id
+    union select id from event union select id from saved_view
+    union select md5(budget::text)::uuid from budget order by id
     """)
 }
 
@@ -117,15 +119,18 @@ test "once the admin has ended a member's access, no write that they'd begun is 
     (ann, bo) = (new_member(team, "ann"), new_member(team, "bo").client)
     launch = new_objective(bo, "Launch")
     view = new_view(ann.client, "Old", "").text_at("id")
+    _ = budget(bo, launch, "2027-01", 5000)
     late = ann.client.with_slow_body(if waits_for_team { 0s } else { 500ms })
     (_, replies, when_ended) = tasks.all(
       () => if waits_for_team { keep_team_busy(bo) },
       () => {
         wait(2s)
-        tasks.map_index(4, at => match at {
+        tasks.map_index(6, at => match at {
           0 => late.post("/objectives", named("Hiring"))
           1 => spend(late, 666, [launch])
           2 => new_view(late, "New", "")
+          3 => budget(late, launch, "2027-02", 666)
+          4 => late.call("DELETE", "/objectives/{launch}/budgets/2027-01", "\{}")
           else => late.call("DELETE", "/views/{view}", "\{}")
         })
       },
@@ -137,6 +142,6 @@ test "once the admin has ended a member's access, no write that they'd begun is 
     )
 
     expect written() == when_ended
-    expect replies.map(reply => reply.status()) == [401, 401, 401, 401]
+    expect replies.map(reply => reply.status()) == [401, 401, 401, 401, 401, 401]
   })
 }
