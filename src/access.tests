@@ -33,6 +33,10 @@ fn set_up_team(name: Str) -> Customer {
     _ = lead.get("{list}?after={lead.get("{list}?limit=1").text_at("next")}")
   }
 
+  _ = lead.get(
+    "/budgets?from=2027-02&after={lead.get("/budgets?from=2027-02&limit=1").text_at("next")}"
+  )
+  _ = lead.get("/budgets.csv?from=2027-01&to=2027-02")
   _ = lead.get(search_path("objective.id = '{goals[0]}'", "objective.name"))
 
   Customer {

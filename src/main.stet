@@ -14,6 +14,7 @@ import server/http
 import server/slots { SlotTable, Slots }
 import server/tables
 import ./access { Bearer, Role }
+import ./balances
 import ./budgets
 import ./database
 import ./events
@@ -77,6 +78,7 @@ fn add_routes(edit router: http.Router<Bearer>) {
   views.add_routes(edit router)
   totals.add_routes(edit router)
   budgets.add_routes(edit router)
+  balances.add_routes(edit router)
   spreadsheet.add_routes(edit router)
   router.health("/healthz", () => true)
 }

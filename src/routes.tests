@@ -100,6 +100,8 @@ table taken_by(route: Str) -> [Str] {
   "GET /views/:id/totals"           => ["include_new", "by", "after", "limit"]
   "GET /totals.csv"                 => ["filter", "by"]
   "GET /views/:id/totals.csv"       => ["include_new", "by"]
+  "GET /budgets"                    => ["from", "to", "after", "limit"]
+  "GET /budgets.csv"                => ["from", "to"]
   else                              => []
 }
 
@@ -109,6 +111,8 @@ const known_parameters: List<(Text, Text)> = [
   ("sort", "number"),
   ("include_new", "true"),
   ("by", "month"),
+  ("from", "2027-01"),
+  ("to", "2027-02"),
   ("after", ""),
   ("limit", "1"),
 ]
@@ -132,7 +136,7 @@ const unknown_queries: List<(Text, Text)> = [
   ("include-new=true", "include-new"),
 ]
 
-// A request that would succeed with no query.
+// A request that would succeed with no query, or just a `from` if it takes one.
 data Example { sender: TestClient, method: Text, pattern: Text, path: Text, body: Text }
 
 fn Example.send(self, query: Str) -> Reply { @sender.call(@method, "{@path}?{query}", @body) }
@@ -207,20 +211,22 @@ test "every route refuses each parameter that it doesn't take, and saves nothing
   })
 }
 
-test "every route reads each parameter that it takes, and needs none" {
+test "every route reads each parameter that it takes, and needs none but `from`" {
   with_server(() => {
     // Deleting comes last, since the other routes need what it deletes.
     for example in examples().sorted_by(example => example.method == "DELETE") {
       taken = taken_by("{example.method} {example.pattern}")
+      needed = if taken.has("from") { "from=2027-01" } else { "" }
       for (name, value) in known_parameters.filter(((name, _)) => taken.has(name)) {
-        expect example.send("{name}={value}").status() == 200
+        once = if name == "from" { "{name}={value}" } else { "{needed}&{name}={value}" }
+        expect example.send(once).status() == 200
 
         // Only a route that reads the parameter would notice that it has two values.
-        twice = example.send("{name}={value}&{name}=2")
+        twice = example.send("{once}&{name}=2")
         expect twice.status() == 400 and twice.text_at("field") == name
       }
 
-      expect example.send("").status() is 200 | 201 | 204
+      expect example.send(needed).status() is 200 | 201 | 204
     }
   })
 }

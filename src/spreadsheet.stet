@@ -1,4 +1,4 @@
-// Downloading a saved view, or totals, as CSV.
+// Downloading a saved view, totals or budgets as CSV.
 import csv
 import error
 import sql { Row }
@@ -10,6 +10,7 @@ import server/http
 import server/row_ids { Id }
 import server/sheets
 import ./access { Bearer, Member, Views }
+import ./balances { Balance, Months }
 import ./events { Event }
 import ./money { Cents }
 import ./paging { max_page_size }
@@ -25,6 +26,7 @@ pub fn add_routes(edit router: http.Router<Bearer>) {
     routes.stream(edit group, "GET /views/:id/events.csv", download_view)
     routes.stream(edit group, "GET /totals.csv", download_totals)
     routes.stream(edit group, "GET /views/:id/totals.csv", download_view_totals)
+    routes.stream(edit group, "GET /budgets.csv", download_balances)
   })
 }
 
@@ -124,6 +126,30 @@ fn total_cells(total: Total, by: [Key]) -> List<Text> {
   })
 
   keys + ["{total.cents}", "{total.events}"]
+}
+
+// ## Budgets
+
+fn download_balances(member: Member, edit out: http.Stream, months: Months) {
+  period = months.period()
+  found = read_in_turn(member, tx => balances.all_sums(edit tx, member, period))
+  columns = [
+    Column { name: "objective", format: :words },
+    Column { name: "budget_cents" },
+    Column { name: "spent_cents" },
+    Column { name: "left_cents" },
+  ]
+
+  send_report(edit out, "budgets", columns, found, sums => balance_cells(sums.balance()))
+}
+
+fn balance_cells(balance: Balance) -> List<Text> {
+  [
+    copy balance.objective.name,
+    balance.budget_cents.map(cents => "{cents}") else "",
+    "{balance.spent_cents}",
+    balance.left_cents.map(cents => "{cents}") else "",
+  ]
 }
 
 // ## Sending a report
