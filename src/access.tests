@@ -2,7 +2,7 @@
 import keys
 import server/access_test { Customer }
 import server/request_search
-import server/scenarios
+import server/scenarios { TestClient }
 import server/two_worlds
 import ./scenes {
   Part, admin, breaks_constraint, budget, new_lead, new_member, new_objective, new_team, new_view,
@@ -33,10 +33,9 @@ fn set_up_team(name: Str) -> Customer {
     _ = lead.get("{list}?after={lead.get("{list}?limit=1").text_at("next")}")
   }
 
-  _ = lead.get(
-    "/budgets?from=2027-02&after={lead.get("/budgets?from=2027-02&limit=1").text_at("next")}"
-  )
-  _ = lead.get("/budgets.csv?from=2027-01&to=2027-02")
+  months = "from=2027-01&to=2027-02"
+  _ = lead.get("/budgets?{months}&after={lead.get("/budgets?{months}&limit=1").text_at("next")}")
+  _ = lead.get("/budgets.csv?{months}")
   _ = lead.get(search_path("objective.id = '{goals[0]}'", "objective.name"))
 
   Customer {
@@ -57,6 +56,25 @@ test "no request gets a 500, or breaks one of the database's rules" (seed: reque
   request_search.run(with_server, seed, set_up_team, requests: 250)
 }
 
+// two_worlds can't make up a month, so each outsider sends these in the scene.
+fn try_budgets(outsider: TestClient, objective_id: Str) {
+  for path in ["/budgets", "/budgets.csv"] { _ = outsider.get("{path}?from=0001-01&to=9999-12") }
+  _ = outsider.delete("/objectives/{objective_id}/budgets/2027-01")
+  _ = budget(outsider, objective_id, "2027-02", 1)
+}
+
+test "a team can't tell that another has set a budget" {
+  set_time_limit(5m)
+  two_worlds.run(with_server, worlds => {
+    (anns_account, bo) = (new_member(new_team("Growth"), "ann"), new_lead("bo"))
+    ann = anns_account.client
+    (anns_goal, bos_goal) = (new_objective(ann, "Launch"), new_objective(bo, "Launch"))
+    _ = worlds.secretly(owner: ann, outsiders: [bo], () => budget(ann, anns_goal, "2027-01", 501))
+    for goal in [anns_goal, bos_goal] { try_budgets(bo, goal) }
+    _ = bo.delete("/members/{anns_account.id}")
+  })
+}
+
 test "a team can't tell that another has spent on a new objective" {
   set_time_limit(5m)
   two_worlds.run(with_server, worlds => {
@@ -68,6 +86,7 @@ test "a team can't tell that another has spent on a new objective" {
     })
 
     _ = spend(bo, 100, [bos_goal])
+    try_budgets(bo, anns_goal)
     _ = new_view(bo, "Guess", "objective.name = 'Merger' or amount_cents > 0")
     _ = bo.delete("/members/{anns_account.id}")
     worlds.also_get([
@@ -98,6 +117,7 @@ test "a team can't tell that another has used a name, a number or an idempotency
     anns_goal = secret.text_at("shares.0.objective.id")
     _ = spend(bo, 100, [anns_goal])
     _ = spend(bo, 100, [bos_goal, anns_goal])
+    try_budgets(bo, anns_goal)
     _ = bo.get("/events/{secret.text_at("id")}")
     _ = bo.delete("/members/{anns_account.id}")
   })
@@ -137,8 +157,10 @@ test "neither another team nor the admin can tell how much was spent, when, or o
     _ = spend(bo, 200, bos_goals[..1], "hotels")
     for sort in sorts { _ = numbers_at(bo, search_path("", sort), limit: 1) }
 
+    for outsider in [bo, admin()] { try_budgets(outsider, launch) }
     for at, guess in guesses {
       _ = numbers_at(bo, search_path(guess))
+      _ = bo.get("/totals?by=objective,category,month&filter={guess.percent_encode()}")
       _ = bo.get("/views/{new_view(bo, "Guess {at}", guess).text_at("id")}/events.csv")
     }
   })
@@ -149,13 +171,15 @@ test "nobody can tell that a member has saved a view, even in the same team" {
   two_worlds.run(with_server, worlds => {
     team = new_team("Growth")
     (ann, cy) = (new_member(team, "ann").client, new_member(team, "cy").client)
-    _ = spend(cy, 100, [new_objective(cy, "Launch")])
+    launch = new_objective(cy, "Launch")
+    _ = spend(cy, 100, [launch])
     secret = worlds.secretly(owner: ann, outsiders: [cy, admin()], () => {
       new_view(ann.with_header("idempotency-key", "view 1"), "Review", "amount_cents > 0")
     })
 
     _ = new_view(cy.with_header("idempotency-key", "view 1"), "Review", "amount_cents > 0")
     _ = cy.delete("/views/{secret.text_at("id")}")
+    for outsider in [cy, admin()] { try_budgets(outsider, launch) }
   })
 }
 

@@ -1,4 +1,5 @@
-// Compares random searches, views and spreadsheets with a plain model, written from the spec.
+// Compares random searches, views, spreadsheets, totals and budgets with a plain model, written
+// from the spec.
 import csv
 import json
 import keys
@@ -6,7 +7,7 @@ import random
 import server/scenarios { TestClient }
 import ./paging { max_page_size }
 import ./scenes {
-  Part, new_lead, new_objective, new_view, search_path, spend_in_parts, with_server,
+  Part, budget, new_lead, new_objective, new_view, search_path, spend_in_parts, with_server,
 }
 
 with scenarios
@@ -406,6 +407,191 @@ test "a view of several batches agrees with the model, wherever its last batch e
     for (path, matched) in saved {
       expect events_at(ann.lead, path) == matched
       expect lines_at(ann.lead, "{path}.csv") == matched.flat_map(sheet_lines)
+    }
+  })
+}
+
+// ## Totals
+
+// Every way to list one or more of the keys.
+fn groupings() -> List<List<Text>> {
+  keys: List<Text> = ["objective", "category", "month"]
+  var all = keys.map(key => [copy key].list()), at = 0
+  while at < all.size {
+    all.append(keys.filter(key => not all[at].has(key)).map(key => all[at] + [key]))
+    at += 1
+  }
+
+  all
+}
+
+data Total is json.Json { objective: Goal?, category: Text?, month: Text?, cents: Int, events: Int }
+
+fn Total.key(self, name: Str) -> Text {
+  key: Text? = match name {
+    "objective" => @objective?.name
+    "category" => @category
+    else => @month
+  }
+
+  key else panic("a line has each of its keys")
+}
+
+fn Total.cells(self, by: [Text]) -> List<Text> {
+  by.map(name => @key(name) + if name == "month" { "-01" } else { "" }) + ["{@cents}", "{@events}"]
+}
+
+fn expected_totals(matching: [Spent], by: [Text]) -> List<Total> {
+  var lines = Map<List<Text>, Total>(), counted = Set<(List<Text>, Int)>()
+  for event in matching {
+    for share in event.shares {
+      empty = Total {
+        objective: if by.has("objective") { share.objective } else { none },
+        category: if by.has("category") { event.category } else { none },
+        month: if by.has("month") { copy event.date[..7] } else { none },
+        cents: 0,
+        events: 0,
+      }
+
+      keys = by.map(name => empty.key(name))
+      edit line = lines.get_or_insert(keys, empty)
+      line.cents += share.cents
+      if counted.add((keys, event.number)) { line.events += 1 }
+    }
+  }
+
+  lines.values().sorted_by(line => by.map(name => line.key(name)))
+}
+
+// Follows `next` to the last page. The pages' totals have to add up the field that's named.
+fn report_at<T: json.Json + Owned>(lead: TestClient, path: Str, field: Str, limit: Int) -> List<T> {
+  var lines = List<T>(), after = "", total = 0, all_pages = Set<Int>()
+  loop {
+    page = lead.get("{path}&limit={limit}&after={after}")
+    expect page.status() == 200
+    cents = scenes.ints_in(page, "items", field)
+    expect page.int_at("total_cents") == cents.sum() and cents.size <= limit
+    total += cents.sum()
+    _ = all_pages.add(page.int_at("all_pages_cents"))
+    lines.append(json.decode<List<T>>(page.json_at("items")))
+    after = json.parse(page.body).at("next").opt_text() else break
+    expect cents.size == limit
+  }
+
+  expect all_pages.keys() == [total]
+  lines
+}
+
+test "each grouping agrees with the model, and a view's totals add up to its spreadsheet" {
+  set_time_limit(5m)
+  var rng = random.new(each(5, 6))
+  with_server(() => {
+    var (ann, bo) = two_teams()
+    for _ in 0..12 { ann.spend_at_random(edit rng) }
+    expect groupings().size == 15
+
+    for round, by in groupings() {
+      bo.spend_at_random(edit rng)
+      condition = random_condition(edit rng, ann.spent + bo.spent, 1)
+      view =
+        new_view(ann.lead, "View {round}", condition.filter(), sort_text(random_order(edit rng)))
+      matched = expected(ann.spent, condition, [])
+      ann.spend_at_random(edit rng)
+      matching = expected(ann.spent, condition, [])
+
+      view_path = "/views/{view.text_at("id")}"
+      cases: List<(Text, Text, List<Spent>)> = [
+        ("/totals", "", ann.spent),
+        ("/totals", "filter={condition.filter().percent_encode()}", matching),
+        ("{view_path}/totals", "", matched),
+        ("{view_path}/totals", "include_new=true", matching),
+      ]
+
+      for (path, chosen, events) in cases {
+        (query, lines) = ("{chosen}&by={by.join(",")}", expected_totals(events, by))
+        expect report_at<Total>(ann.lead, "{path}?{query}", "cents", 2 + rng.below(12)) == lines
+        expect lines_at(ann.lead, "{path}.csv?{query}") == lines.map(line => line.cells(by))
+      }
+
+      shares = lines_at(ann.lead, "{view_path}/events.csv")
+      expect ann.lead.get("{view_path}/totals?by={by.join(",")}").int_at("all_pages_cents")
+        == shares.sum(cells => cells[4].to_int() else panic("cents are a number"))
+    }
+  })
+}
+
+// ## Budgets
+
+// There's a month with no spending on each side of the `dates`.
+const months: List<Text> = ["2026-11", "2026-12", "2027-01", "2027-02", "2027-03"]
+
+data Balance is json.Json {
+  objective: Goal,
+  budget_cents: Int?,
+  spent_cents: Int,
+  left_cents: Int?,
+}
+
+fn Balance.cells(self) -> List<Text> {
+  figures: List<Int?> = [@budget_cents, @spent_cents, @left_cents]
+  [copy @objective.name] + figures.map(figure => figure.map(cents => "{cents}") else "")
+}
+
+// `planned` has each budget, by its objective's id and its month.
+fn Team.expected_balances(self, planned: Map<(Text, Text), Int>, period: [Text]) -> List<Balance> {
+  shares = @spent.filter(event => period.has(event.date[..7])).flat_map(event => copy event.shares)
+  @goals.sorted_by(goal => goal.name[..]).map(goal => {
+    budgets = period.filter_map(month => planned.get((goal.id, month)))
+    spent_cents = shares.filter(share => share.objective == goal).sum(share => share.cents)
+    Balance {
+      objective: goal,
+      budget_cents: if budgets.is_empty() { none } else { budgets.sum() },
+      spent_cents,
+      left_cents: if budgets.is_empty() { none } else { budgets.sum() - spent_cents },
+    }
+  })
+}
+
+fn Team.budget_at_random(self, edit planned: Map<(Text, Text), Int>, edit rng: random.Rng) {
+  (id, month) = (pick(edit rng, @goals).id, pick(edit rng, months))
+  if rng.below(4) == 0 {
+    status = if planned.swap_remove((id, month)) is none { 404 } else { 204 }
+    expect @lead.delete("/objectives/{id}/budgets/{month}").status() == status
+  } else {
+    cents = pick(edit rng, amounts).abs()
+    expect budget(@lead, id, month, cents).status() == 200
+    planned[(id, month)] = cents
+  }
+}
+
+test "each run of months agrees with the model, and what an objective spent is its own total" {
+  set_time_limit(5m)
+  var rng = random.new(each(7, 8))
+  with_server(() => {
+    var (ann, bo) = two_teams()
+    var planned = Map<(Text, Text), Int>()
+    for _ in 0..20 {
+      ann.spend_at_random(edit rng)
+      bo.spend_at_random(edit rng)
+      for team in [ann, bo] { team.budget_at_random(edit planned, edit rng) }
+    }
+
+    for first, from in months {
+      for last in first..months.size {
+        query = "from={from}&to={months[last]}"
+        lines = ann.expected_balances(planned, months[first..=last])
+        expect report_at<Balance>(ann.lead, "/budgets?{query}", "spent_cents", 1 + rng.below(6))
+          == lines
+        expect lines_at(ann.lead, "/budgets.csv?{query}") == lines.map(line => line.cells())
+
+        filter = "date >= {from}-01 and date < {months.get(last + 1) else "2027-04"}-01"
+        totals =
+          report_at<Total>(ann.lead, "/totals?filter={filter.percent_encode()}", "cents", 200)
+        for line in lines {
+          own = totals.filter(total => total.objective == line.objective)
+          expect line.spent_cents == own.sum(total => total.cents)
+        }
+      }
     }
   })
 }

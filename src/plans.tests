@@ -19,7 +19,16 @@ test "a team gets the same replies once it's been analyzed, and none of another 
     ] {
       view = "/views/{new_view(ann, "View {at}", filter, "-objective.name").text_at("id")}/events"
       paths.append([search_path(filter, "objective.name"), view, "{view}.csv"])
+
+      totals = "{view.trim_suffix("events")}totals"
+      paths.append([
+        "/totals?filter={filter.percent_encode()}",
+        totals,
+        "{totals}.csv?by=month,objective",
+      ])
     }
+
+    paths.append(["/budgets?from=2027-01", "/budgets.csv?from=2027-01&to=2027-02"])
 
     steady = paths.map(path => ann.get(path).body)
     expect steady.all(body => body.contains("Launch") and not body.contains("Merger"))
