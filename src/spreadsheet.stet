@@ -1,6 +1,7 @@
 // Downloading a saved view, totals or budgets as CSV.
 import csv
 import error
+import serving
 import sql { Row }
 import tasks
 import time { Date }
@@ -24,9 +25,13 @@ pub fn add_routes(edit router: http.Router<Bearer>) {
   // Listing a view's matches takes about 130 bytes for each, so this has room for 30 million.
   router.with(http.Options { time_limit: 30m, memory: 4 << 30 }, group => {
     routes.stream(edit group, "GET /views/:id/events.csv", download_view)
-    routes.stream(edit group, "GET /totals.csv", download_totals)
-    routes.stream(edit group, "GET /views/:id/totals.csv", download_view_totals)
-    routes.stream(edit group, "GET /budgets.csv", download_balances)
+
+    // A report is worked out before any of it is sent, and gives way to other requests as it goes.
+    group.with(http.Options { cpu: 60s }, reports => {
+      routes.stream(edit reports, "GET /totals.csv", download_totals)
+      routes.stream(edit reports, "GET /views/:id/totals.csv", download_view_totals)
+      routes.stream(edit reports, "GET /budgets.csv", download_balances)
+    })
   })
 }
 
@@ -158,14 +163,15 @@ fn balance_cells(balance: Balance) -> List<Text> {
 // one that has 16, and a spreadsheet's sum would then leave it out.
 data Column { name: Text, format: csv.ColumnFormat = :general }
 
-// Reads a report's rows from one snapshot, in one of the team's turns.
+// Reads a report's rows from one snapshot, in one of the team's turns. Decoding a million of them
+// takes long enough to hold up the core's other requests, unless it yields.
 fn read_in_turn<R: Owned>(
   member: Member,
   find: concurrent fn(edit Tx) -> List<R> fails error.Error,
 ) -> List<R> {
   var rows = List<R>()
   Work.downloading.in_turn(member.team_id(), () => {
-    db.long_snapshot(edit rows, (tx, found) => found = find(edit tx))
+    db.long_snapshot(edit rows, (tx, found) => found = serving.yielding(() => find(edit tx)))
   })
 
   rows

@@ -4,7 +4,7 @@ there. It tries teams of several sizes, with several kinds of neighbors, and nev
 database for the team that's asking. As on a real server, connections outlive their old plans."""
 import statistics
 
-from service import Team, analyze, call, psql, running, search_path, send, timed, within
+from service import Team, add_small_teams, analyze, call, running, search_path, send, timed, within
 
 
 def any_of(count):
@@ -60,18 +60,6 @@ def check_single_events(team, older):
         times = [[timed(request)[1] for request in requests] for _ in range(40)]
         ours, theirs = map(statistics.median, zip(*times))
         assert ours < 1.5 * theirs + 0.001, (kind.__name__, ours, theirs)
-
-
-def add_small_teams(count):
-    psql(f"""
-        with teams as (
-          insert into team (name) select gen_random_uuid() from generate_series(1, {count}) returning id),
-        objectives as (insert into objective (team_id, name) select id, 'Goal 0' from teams returning *),
-        events as (
-          insert into event (team_id, number, date, category, amount_cents)
-          select id, n, '2026-01-01', 'travel', 100 from teams, generate_series(1, 20) n returning *)
-        insert into share
-        select team_id, events.id, 0, objectives.id, 100 from events join objectives using (team_id)""")
 
 
 def check():

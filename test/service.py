@@ -105,6 +105,18 @@ class Team:
         return f"/views/{call(self.token, '/views', view)['id']}/events"
 
 
+def add_small_teams(count):
+    psql(f"""
+        with teams as (
+          insert into team (name) select gen_random_uuid() from generate_series(1, {count}) returning id),
+        objectives as (insert into objective (team_id, name) select id, 'Goal 0' from teams returning *),
+        events as (
+          insert into event (team_id, number, date, category, amount_cents)
+          select id, n, '2026-01-01', 'travel', 100 from teams, generate_series(1, 20) n returning *)
+        insert into share
+        select team_id, events.id, 0, objectives.id, 100 from events join objectives using (team_id)""")
+
+
 def timed(request):
     sent_at = time.monotonic()
     reply = request()

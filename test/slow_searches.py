@@ -77,13 +77,16 @@ def check():
     search = "/events?" + urllib.parse.urlencode({"filter": SLOW_FILTER})
 
     bo = new_member(new_team("Other", 1))
-    for path in [search, "/views/ID/events", "/views/ID/events.csv"]:
+    totals = [search.replace("/events", "/totals"), "/views/ID/totals.csv"]
+    for path in [search, "/views/ID/events", *totals, "/views/ID/events.csv"]:
         slow = [begin(lead, path.replace("ID", view["id"])) for lead, view in zip(slow_leads, views)]
         time.sleep(2)
 
         assert call(bo, "/events")["total_cents"] == 100
         view = call(bo, "/views", {"name": secrets.token_hex(8)})
         assert len(finish(begin(bo, f"/views/{view['id']}/events.csv")).splitlines()) == 51
+        for report in ["/totals.csv", "/budgets.csv?from=2027-01"] * 4:  # to reach each core
+            assert len(finish(begin(bo, report)).splitlines()) == 51
         assert len(call(ADMIN_TOKEN, "/teams")["items"]) == 2
 
         # The slow team can go on recording, and its downloads don't hold up its searches.
@@ -99,6 +102,7 @@ def check():
         for connection in slow:
             connection.close()
         assert call(slow_leads[0], "/events")["total_cents"] == 100 * SLOW_EVENTS
+        assert len(finish(begin(slow_leads[0], "/totals.csv")).splitlines()) == 51
 
     # A team that sends many ordinary requests at once has them all answered.
     paths = ["/events", f"/views/{view['id']}/events.csv"]
