@@ -69,14 +69,38 @@ pub fn all_sums(edit tx: Tx, member: Member, period: Period) -> List<Sums> {
   tx.all<Sums>("select * from {sums_in(member, period)} sums order by name")
 }
 
-pub data Balance is Json {
-  objective: Objective,
-  budget_cents: Figure?,
-  spent_cents: Figure,
-  left_cents: Figure?,
+pub type Balance {
+  pub readonly objective: Objective,
+  pub readonly budget_cents: Figure?,
+  pub readonly spent_cents: Figure,
+  pub readonly left_cents: Figure?,
+}
+  // What's left is the budget less the spending, and is only given if there's a budget.
+  claim if @budget_cents is some(budget) {
+    @left_cents is some(left) and left + @spent_cents == budget
+  } else {
+    @left_cents is none
+  }
+
+pub Balance is Json
+
+spec fn is_balance_of(balance: Balance, sums: Sums) -> Bool {
+  balance.objective == sums.objective
+    and balance.spent_cents == sums.spent
+    and if sums.budget is some(budget) {
+      balance.budget_cents is some(cents) and cents == budget
+    } else {
+      balance.budget_cents is none
+    }
 }
 
 pub fn Sums.balance(self) -> Balance {
+  claim if succeeds { is_balance_of(result, self) }
+  claim fails
+    == (money.is_too_large(@spent)
+      or (@budget is some(budget)
+        and (money.is_too_large(budget) or money.is_too_large(budget - @spent))))
+
   budget_cents = @budget.map(cents => money.figure(cents))
   spent_cents = money.figure(@spent)
   left_cents = budget_cents.map(cents => money.figure(cents - spent_cents))
@@ -85,14 +109,21 @@ pub fn Sums.balance(self) -> Balance {
 
 // ## Pages
 
-data BalancePage is Json {
-  items: List<Balance>,
-  total_cents: Figure,
-  all_pages_cents: Figure,
-  next: Text?,
-}
+type BalancePage { items: List<Balance>, total_cents: Figure, all_pages_cents: Figure, next: Text? }
+  claim @total_cents == @items.sum(balance => balance.spent_cents)
+
+BalancePage is Json
 
 fn list_balances(member: Member, edit tx: Tx, months: Months, paging: Paging) -> BalancePage {
+  // No line that the database returned is left out, repeated or changed by a cent.
+  claim if succeeds {
+    any Tx.page<Sums>(_, _, _, _) returned found {
+      result.items.size == found.items.size
+        and result.next == found.next
+        and every at, balance in result.items { is_balance_of(balance, found.items[at]) }
+    }
+  }
+
   period = months.period()
   plans.choose(edit tx, member)
   page = tx.page<Sums>(sums_in(member, period), "name", paging.page())

@@ -19,8 +19,10 @@ const max_figure = (1 << 53) - 1
 // A sum of any number of amounts, as a reply or a download shows it.
 pub type Figure = Int where -max_figure <= it <= max_figure
 
+pub spec fn is_too_large(cents: Int) -> Bool { cents.abs() > 9_007_199_254_740_991 }
+
 pub fn figure(cents: i128) -> Figure {
-  claim fails == (cents.abs() > 9_007_199_254_740_991)
+  claim fails == is_too_large(cents)
   claim if succeeds { result == cents }
 
   if not (-max_figure <= cents <= max_figure) {

@@ -136,7 +136,14 @@ pub data Total is Json {
   events: Int,
 }
 
+spec fn has_figures_of(total: Total, sum: Sum) -> Bool {
+  total.cents == sum.cents and total.events == sum.events
+}
+
 pub fn Sum.total(self) -> Total {
+  claim fails == money.is_too_large(@cents)
+  claim if succeeds { has_figures_of(result, self) }
+
   Total {
     objective: if (@objective_id, @objective) is (some(id), some(name)) {
       Objective { id, name }
@@ -152,12 +159,10 @@ pub fn Sum.total(self) -> Total {
 
 // ## Pages
 
-data TotalPage is Json {
-  items: List<Total>,
-  total_cents: Figure,
-  all_pages_cents: Figure,
-  next: Text?,
-}
+type TotalPage { items: List<Total>, total_cents: Figure, all_pages_cents: Figure, next: Text? }
+  claim @total_cents == @items.sum(total => total.cents)
+
+TotalPage is Json
 
 fn read_page(
   edit tx: Tx,
@@ -166,6 +171,15 @@ fn read_page(
   by: [Key],
   paging: Paging,
 ) -> TotalPage {
+  // No line that the database returned is left out, repeated or changed by a cent.
+  claim if succeeds {
+    any db_query.Query.page_in<Sum>(_, _, _, _) returned found {
+      result.items.size == found.items.size
+        and result.next == found.next
+        and every at, total in result.items { has_figures_of(total, found.items[at]) }
+    }
+  }
+
   plans.choose(edit tx, member)
   matching = query.rows<EventRow>()
   page = sums_of(member, matching, by).page_in<Sum>(edit tx, paging.page())

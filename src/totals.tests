@@ -105,6 +105,26 @@ test "the first and the last month have lines of their own" {
   })
 }
 
+test "the pages go on after a line with the longest or oddest names" {
+  with_server(() => {
+    ann = new_lead("ann")
+    names = ["\u{1}", `"`, `\`, "💶"].map(letter => letter.repeat(100))
+    ids = names.map(name => new_objective(ann, name))
+    for name in names { _ = spend(ann, 400, ids, name) }
+
+    var after = ""
+    for category in names {
+      for objective in names {
+        page = ann.get("/totals?by=category,objective,month&limit=1&after={after}")
+        expect items_in(page) == ["{objective} {category} 2027-02 100 1"]
+        after = json.parse(page.body).at("next").opt_text() else ""
+      }
+    }
+
+    expect after == ""
+  })
+}
+
 test "a key that's unknown or repeated gets 400, and so does a page that isn't valid" {
   with_server(() => {
     ann = spend_for_review().ann
