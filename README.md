@@ -1,6 +1,6 @@
 # Budget Spend Ledger Explorer
 
-An HTTP service on Postgres, where teams record spending against their objectives. Members filter, sort and page through their own team's events, with a total under each page. They can save a search as a view, and download it as a spreadsheet.
+An HTTP service on Postgres, where teams record spending against their objectives. Members filter, sort and page through their own team's events, with a total under each page. They can save a search as a view, and download it as a spreadsheet. They can also total the spending by objective, category and month, and set it against monthly budgets.
 
 ## Running it
 Build it with `stet build`. It needs a database on Postgres 14 or later, and creates its own tables. Several copies can share one.
@@ -10,14 +10,15 @@ Build it with `stet build`. It needs a database on Postgres 14 or later, and cre
 
 It listens on 127.0.0.1:8080, unless you set HOST or PORT. HOSTS lists the domain names that it answers to.
 
-Leave SQL_POOL at 16 connections or more, since one team may use 10 at once. A download briefly takes about 130 bytes of memory for each of its events.
+Leave SQL_POOL at 16 connections or more, since one team may use 10 at once. A download briefly takes about 130 bytes of memory for each of its events. One of totals or budgets is held in memory until it's sent, and may take 4 GiB. A million lines with 100-letter categories take about 600 MB and 15 seconds.
 
 Postgres's JIT can spend seconds compiling a filter that tests many objectives, so the server turns it off for its own connections. **That doesn't work through a connection pooler,** such as PgBouncer or a hosted database's pooled URL. The server then logs "couldn't turn off the JIT" and starts anyway, and you should run `alter role ledger set jit = off`, with your role's name.
 
-A team's searches are quick as soon as its events are recorded, with no upkeep. Below 8,000 events, they use plans that don't depend on what Postgres's statistics say of the team. At 8,000, and whenever that doubles, the database analyzes its own tables, even if the events were loaded by SQL. These limits remain:
+A team's searches and totals are quick as soon as its events are recorded, with no upkeep. Below 8,000 events, they use plans that don't depend on what Postgres's statistics say of the team. At 8,000, and whenever that doubles, the database analyzes its own tables, even if the events were loaded by SQL. These limits remain:
 - The one event that sets off an analysis waits for it, as do its team's other writes. That's about 0.2 seconds in a database of 100,000 events. If it outlasts the request, that gets 503, and a retry is saved without it.
 - If the analysis is cut off like that, or a long vacuum holds it up, it's tried again at the team's next thousandth event. Until one succeeds, a search by objective reads all of the team's events, which takes about 10 ms for each 10,000.
 - From 8,000 events on, Postgres can still misjudge a search, for old and new teams alike. Leaving out 25 objectives one by one takes about 3 seconds over 10,000 events, so write `not objective.name in (…)`. Its sample can also miss a team that has under a ten-thousandth of all events, whose searches by objective may then run out of time.
+- Each page of totals adds up all of the matching events again, which takes about 0.3 seconds for 200,000. A filter on objectives can make that 2 or 3 seconds.
 - If the average team has only a handful of events, a large team's downloads are slower, at about 2 seconds for 10,000 events in place of 0.1.
 
 The admin adds a team and a member, and issues the member's token:
@@ -47,6 +48,35 @@ That last one prints:
     1,2027-01-05,travel,Launch,5001
     1,2027-01-05,travel,Hiring,5000
 
+## A monthly review
+The member gives Launch a budget of $80 for January, records $40 of ads, and compares the month's spending with the budgets:
+
+    curl -s -X PUT $api/objectives/$launch/budgets/2027-01 -H "$ann" --json '{"cents": 8000}'
+    curl -s $api/events -H "$ann" --json '{
+      "amount_cents": 4000, "category": "ads", "date": "2027-01-31",
+      "shares": [{"objective_id": "'$launch'"}]}'
+    curl -s "$api/budgets.csv?from=2027-01" -H "$ann"
+
+Launch is $10.01 over, and Hiring has no budget. As in any of the spreadsheets, a row that has a minus sign is in quotes:
+
+    objective,budget_cents,spent_cents,left_cents
+    Hiring,,5000,
+    "Launch","8000","9001","-1001"
+
+The month's totals show where it went:
+
+    curl -s -G $api/totals.csv -H "$ann" -d by=objective,category \
+      --data-urlencode 'filter=date >= 2027-01-01 and date <= 2027-01-31'
+
+That prints:
+
+    objective,category,cents,events
+    Hiring,travel,5000,1
+    Launch,ads,4000,1
+    Launch,travel,5001,1
+
+Without `.csv`, each of those is a page of JSON.
+
 ## Routes
 | Caller | Route | Takes |
 |-|-|-|
@@ -59,9 +89,13 @@ That last one prints:
 | Member | `GET /events` | `?filter=` and `?sort=` |
 | Member | `POST /views`, `GET /views`, `GET /views/:id`, `DELETE /views/:id` | `name`, `filter`, `sort` |
 | Member | `GET /views/:id/events`, `GET /views/:id/events.csv` | `?include_new=true`, to look at events recorded since it was saved too |
+| Member | `GET /totals`, `GET /totals.csv` | `?filter=` and `?by=` |
+| Member | `GET /views/:id/totals`, `GET /views/:id/totals.csv` | `?include_new=true` and `?by=` |
+| Member | `PUT /objectives/:id/budgets/:month`, `DELETE /objectives/:id/budgets/:month`, `GET /objectives/:id/budgets` | `cents`, from 0 to 10^12 |
+| Member | `GET /budgets`, `GET /budgets.csv` | `?from=`, and `?to=`, which is the same month by default |
 | Anyone | `GET /healthz` | |
 
-A list has up to 200 `items`, or fewer with `?limit=`. If it has a `next`, pass that as `?after=` for the next page. A page of events also has `total_cents`. A spreadsheet has no pages, so it takes neither parameter.
+A list has up to 200 `items`, or fewer with `?limit=`. If it has a `next`, pass that as `?after=` for the next page. A page of events also has `total_cents`. A page of `/totals`, a view's totals or `/budgets` has that too, and `all_pages_cents`, which adds up every page. A spreadsheet has no pages, so it takes neither parameter.
 
 An error is `{"error": "why"}`, sometimes with a `code` or a `field`. A query parameter that a route doesn't take gets 400, with the code `unknown_name` and its name as the field, and nothing is saved. Names are exact, so `Filter` is unknown. Only `/healthz` ignores its query.
 
@@ -75,6 +109,18 @@ A filter gets 400 if it names `objective` inside a test on `objective`, or on bo
 
 **A search can have 25 tests on objectives,** and one fewer for each sort key on them, so 24 if it's sorted by `objective.name`. More get 400, with "the query follows too many relations". For a long list, write `objective.name in ("Launch", "Hiring", …)`, which is one test. An `objective.any(…)` is usually one too, but if it has both `or` and `^`, each of its alternatives may count.
 
+**Totals** have a line for each combination of the keys in `by` that has a share. Those are one or more of `objective`, `category` and `month`, joined by commas, and the default is `objective`. Lines ascend by the keys in that order. Each has its keys, its `cents`, and how many different `events` have a share in it:
+
+    {"objective": {"id": "…", "name": "Launch"}, "category": "travel", "month": "2027-01", "cents": 5001, "events": 1}
+
+A filter chooses whole events, so under `objective.name = "Launch"` there's also a line for each objective that shares an event with Launch. Launch's own spending is its own line.
+
+**Budgets** are the whole team's, and each is for one objective in one month. A month is YYYY-MM, from 0001-01 to 9999-12, and in a spreadsheet it's its first day. `/budgets` has a line for each objective, by name, for the months from `from` to `to`, both included. It leaves out `budget_cents` and `left_cents` if none of them has a budget, and its two totals add up `spent_cents`:
+
+    {"objective": {"id": "…", "name": "Launch"}, "budget_cents": 8000, "spent_cents": 9001, "left_cents": -1001}
+
+**Every figure is exact.** A reply or a download that would hold one beyond 9,007,199,254,740,991 either side of zero gets 400, with the code `total_too_large`.
+
 ## What's proved, and what isn't
 A proof sees which statements are sent to Postgres, but not what they do there. So each one below stops at the SQL, and the database's rules and the tests take over.
 
@@ -85,27 +131,32 @@ A proof sees which statements are sent to Postgres, but not what they do there. 
 - A page has just the events that its query found, and its total is the sum of their amounts. That's small enough for JavaScript to read exactly. Finding those events and writing the JSON are only tested.
 - The function that reads the number of a team's latest event is only called in the transaction that let the member in, with the team's lock left on. That a new event or view is saved with that number, and that reading a view stops at it, are only tested, apart from the database's rules below.
 - The spreadsheet lines that are made for an event are one for each share, with its objective and its cents, and add up to its amount. That each of a view's events is written once is only tested.
+- A page of totals, or of `/budgets`, has just the lines that the database returned for it, with the same figures. Its `total_cents` is the sum of their spending. Adding up each line and `all_pages_cents` is done in SQL, and is only tested, as are a total's keys and writing the JSON or the spreadsheet.
+- A line's `left_cents` is its budget less its spending, and it has one just if it has a budget. A line is refused just if one of its amounts is beyond 9,007,199,254,740,991 either side of zero.
 
 **Checked by the compiler**
-- A statement can only reach events, shares, objectives or views through the team that its caller was let into, and the admin's statements only reach teams and members. Code that tries another way doesn't compile. This trusts src/access.stet to sign callers in and say whose each table's rows are, and the library to add the team's condition. It isn't proved that no reply depends on another team's data.
+- A statement can only reach events, shares, objectives, budgets or views through the team that its caller was let into, and the admin's statements only reach teams and members. Code that tries another way doesn't compile. This trusts src/access.stet to sign callers in and say whose each table's rows are, and the library to add the team's condition. It isn't proved that no reply depends on another team's data.
 - Every route but a health check is added through src/routes.stet, which takes the names of its query parameters from its handler's types. Code that adds one in another way doesn't compile. That other names are then refused is only tested.
 
 **Checked at run time**
-- The database refuses an event whose shares don't add up, and a share of another team's objective. Each event's sum is checked again when it's read.
+- The database refuses an event whose shares don't add up, and a share or a budget of another team's objective. Each event's sum is checked again when it's read.
 - The database refuses to change or delete an event, a share or an objective, or to add a share to an event that's already recorded.
 - The database refuses to change or replace a saved view, to save one that covers events yet to come, or to give an event any number but the team's next. With the rules above, that means the events which a view looks at can't change while it exists. That its filter goes on meaning the same is only tested.
 
 **Tested**
-- No route, filter or sort order shows or changes another team's data. A team gets the same replies whatever objectives, events, names and idempotency keys another has. The admin's replies don't depend on what an event holds, and nobody's depend on someone else's views. How long a search takes isn't hidden, and can depend on other teams' data.
+- No route, filter or sort order shows or changes another team's data. A team gets the same replies whatever objectives, events, budgets, names and idempotency keys another has. The admin's replies don't depend on what an event holds, and nobody's depend on someone else's views. How long a search takes isn't hidden, and can depend on other teams' data.
 - Searches, saved views and spreadsheets agree with a plain model, down to each share of an unequal split. That covers each comparison of each field, each pair of sort keys, random mixes of them while more events are recorded, and views of several batches.
+- Totals agree with a plain model in each of the 15 groupings, by each route and across pages, and a view's totals add up to its spreadsheet. They accept and refuse the same filters as a search.
+- Budgets agree with a plain model for each `from` and `to` among five months, after random changes, and each objective's `spent_cents` is its own total. Members can set a budget at once, and a retry under the same key doesn't undo a later change.
+- A page or a download is refused just if one of its own figures is too large, to the cent, even if that's on a download's last line. The built server downloads 100,000 lines with the longest names, and compares budgets for 5,000 objectives over every month.
 - A filter that nests tests on objectives is refused, in each spelling and position, and one with them side by side isn't. A view that was saved with one still gives its events and its spreadsheet.
 - A download of 10,000 events has each once, and one that fails partway doesn't look whole.
 - A retry under the same `Idempotency-Key` records one event, despite crashes, lost replies, a race with the first request, or nearly a day's delay.
 - Members can record events and save views at once, and two copies of the server can record the largest events at once.
 - A write that's waiting for its team, or for its own body, isn't saved once its token is replaced or its member is removed.
-- While one team runs 16 very slow searches or downloads, another can search, save a view and download it. Several teams that do that together can still hold up the rest. A team's 150 ordinary requests at once are all answered.
+- While one team runs 16 very slow searches, totals or downloads, another can search, save a view and download it. Several teams that do that together can still hold up the rest. A team's 150 ordinary requests at once are all answered.
 - Each route that the server has, apart from `/healthz`, refuses unknown parameters and other routes', and saves nothing. It reads each of its own.
-- A new team's searches, views and downloads are quick, with no `analyze` by hand and autovacuum off. That covers ten kinds of search, and teams of 5 to 20,000 events, alone or beside large or small teams. Recording or reading one event takes it about as long as an older team. An older team's searches stay as quick when new ones join.
+- A new team's searches, views and downloads are quick, with no `analyze` by hand and autovacuum off. That covers ten kinds of search, and teams of 5 to 20,000 events, alone or beside large or small teams. Recording or reading one event takes it about as long as an older team. An older team's searches stay as quick when new ones join. A new team's totals and budgets are tried in the same way, with four kinds of filter.
 - The tables are analyzed at a team's 8,000th event, when its events double, and on an upgrade if it was already that large. A team gets the same replies afterwards, and can go on recording if the analysis is held up or cut off.
 - On a team of 30,000 events, in a database with its default settings, searches, views and downloads are about as quick as with the JIT turned off by hand. The server also starts and answers through a stand-in for a pooler, but hasn't been tried with a real one.
 - Thousands of generated requests get no 500.

@@ -159,8 +159,8 @@ fn balance_cells(balance: Balance) -> List<Text> {
 
 // ## Sending a report
 
-// A figure's column is `:general`, so it's always plain digits. `write_record` would put a ' before
-// one that has 16, and a spreadsheet's sum would then leave it out.
+// A figure's column is `:general`, so it's always plain digits. By default the library would put a
+// ' before one that has 16, and a spreadsheet's sum would then leave it out.
 data Column { name: Text, format: csv.ColumnFormat = :general }
 
 // Reads a report's rows from one snapshot, in one of the team's turns. Decoding a million of them
