@@ -166,6 +166,18 @@ pub Objectives is row_ids.Table {
 
 pub fn objectives(member: Member) -> sql.Writable<Objectives> { Objectives.writable(member.team) }
 
+pub type ObjectiveNames {}
+
+ObjectiveNames is tables.OfTenant {
+  Tenant = Teams
+  name = "objective_name"
+  tenant_column = "team_id"
+}
+
+pub fn objective_names(member: Member) -> sql.Rows<ObjectiveNames> {
+  ObjectiveNames.readable(member.team)
+}
+
 pub type Events {}
 
 Events is tables.OfTenant {

@@ -94,7 +94,8 @@ pub Migrations is db.Schema {
           foreign key (team_id, member_id) references member (team_id, id) on delete cascade)
         """,
     ),
-    // A saved view keeps matching the same events because nothing that a filter reads can change.
+    // A saved view keeps matching the same events because nothing that its filter reads can change.
+    // A later step lets an objective be renamed, and keeps its old name for the filter.
     db_rules.on_update("event_never_changes", "event", "false"),
     db_rules.on_update("share_never_changes", "share", "false"),
     db_rules.on_delete("share_stays", "share", "false"),
@@ -207,5 +208,83 @@ pub Migrations is db.Schema {
           foreign key (team_id, objective_id) references objective (team_id, id))
         """,
     ).ignorable(),
+    // A naming is the adding of an objective, or a rename. The team's row counts them, so they're
+    // committed in order, and each view notes how many came before it. A row of objective_name says
+    // from which naming until which an objective had that name, and which one added the objective.
+    // Triggers do all this, so that it covers plain SQL, and an older build that's still serving.
+    db.step(
+      "record_namings",
+      """
+        alter table team add column last_naming_number bigint not null default 0;
+        create table objective_name (
+          team_id uuid not null references team,
+          objective_id uuid not null,
+          name text not null,
+          added bigint not null,
+          since bigint not null,
+          until bigint,
+          primary key (team_id, objective_id, since),
+          foreign key (team_id, objective_id) references objective (team_id, id));
+        create index objective_name_by_name on objective_name (team_id, name);
+        create function record_naming() returns trigger language plpgsql as $$
+        declare
+          naming bigint;
+          first_naming bigint;
+        begin
+          if new.name = old.name then return null; end if;
+          update team set last_naming_number = last_naming_number + 1 where id = new.team_id
+          returning last_naming_number into naming;
+          if tg_op = 'UPDATE' then
+            update objective_name set until = naming
+            where team_id = new.team_id and objective_id = new.id and until is null
+            returning added into first_naming;
+          end if;
+          insert into objective_name (team_id, objective_id, name, added, since)
+          values (new.team_id, new.id, new.name, coalesce(first_naming, naming), naming);
+          return null;
+        end $$;
+        create trigger record_naming after insert or update on objective
+        for each row execute function record_naming();
+        insert into objective_name select team_id, id, name, 0, 0 from objective;
+        create function refuse_direct_naming() returns trigger language plpgsql as $$
+        begin
+          raise integrity_constraint_violation using constraint = 'name_comes_from_its_objective';
+        end $$;
+        create trigger name_comes_from_its_objective before insert or update or delete on objective_name
+        for each row when (pg_trigger_depth() = 0) execute function refuse_direct_naming()
+        """,
+    ).ignorable(),
+    // A view's filter reads this table in place of objective, so it needs statistics as much.
+    db.step(
+      "analyze_names_too",
+      """
+        create or replace function analyze_for(teams uuid[]) returns void language sql as $$
+          analyze event, share, objective, objective_name;
+          update team set analyzed_events = (select max(number) from event where team_id = team.id)
+          where id = any(teams)
+        $$;
+        analyze objective_name
+        """,
+    ).ignorable(),
+    db.step(
+      "view_notes_last_naming",
+      """
+        alter table saved_view add column last_naming_number bigint not null default 0;
+        create function note_last_naming() returns trigger language plpgsql as $$
+        begin
+          new.last_naming_number := (select last_naming_number from team where id = new.team_id);
+          return new;
+        end $$;
+        create trigger note_last_naming before insert on saved_view
+        for each row execute function note_last_naming()
+        """,
+    ).ignorable(),
+    db_rules.on_update(
+      "only_objective_name_changes",
+      "objective",
+      "new.id = old.id and new.team_id = old.team_id",
+    ),
+    // An older build would run a view's filter on the new names, so it must not start.
+    db_rules.drop("objective_never_changes").block_rollback(),
   ]
 }

@@ -44,7 +44,7 @@ test "the tables are analyzed with a team's 8,000th event, and again once it has
 
     expect spend(ann, 100, [launch, new_objective(ann, "Hiring")]).status() == 201
     expect analyzed_events() == [8000, 0]
-    expect tables_that_know("ann's team") == ["event", "objective", "share"]
+    expect tables_that_know("ann's team") == ["event", "objective", "objective_name", "share"]
 
     send_sql(insert_events("ann's team", 8001, 15_999))
     expect analyzed_events() == [8000, 0]

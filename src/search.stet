@@ -7,6 +7,7 @@ import server/db_query { column }
 import server/http
 import ./access { Bearer, Member }
 import ./events { Event, EventRow }
+import ./objectives
 import ./paging { Paging, max_page_size }
 import ./plans
 import ./routes
@@ -29,15 +30,29 @@ pub fn Search.query(self, member: Member, up_to: Int? = none) -> db_query.Query 
     "a filter can't name objective inside a test on objective, or on both sides of a comparison",
   )
 
-  @saved_query(member, up_to)
+  @saved_query(member, up_to, last_naming: none)
 }
 
 // Like `query`, for a view that's already saved. It has to go on matching the same events, even if
-// its filter would now be refused.
-pub fn Search.saved_query(self, member: Member, up_to: Int?) -> db_query.Query {
-  filter = @parsed_filter()
+// its filter would now be refused. So the filter doesn't see the renames after `last_naming`,
+// though the sort order does.
+pub fn Search.saved_query(self, member: Member, up_to: Int?, last_naming: Int?) -> db_query.Query {
+  var filter = @parsed_filter()
+  if last_naming is not none { filter = on_saved_names(filter) }
   sort = filters.parse_sort(if @sort.is_blank() { newest_first } else { @sort })
-  db_query.build("events", filter, sort, name => table_for(member, up_to, name))
+  db_query.build("events", filter, sort, name => table_for(member, up_to, last_naming, name))
+}
+
+// Turns each test on `objective` into one on `saved_objective`.
+fn on_saved_names(filter: filters.Filter) -> filters.Filter {
+  match filter {
+    :all_of(parts) => :all_of(parts.map(on_saved_names))
+    :any_of(parts) => :any_of(parts.map(on_saved_names))
+    :none_of(parts) => :none_of(parts.map(on_saved_names))
+    :exists(relation, test) =>
+      :exists(filters.Name { ..relation, text: "saved_{relation.text}" }, on_saved_names(test))
+    :compare(_, _, _) | :one_of(_, _) | :is_null(_) => filter
+  }
 }
 
 fn Search.parsed_filter(self) -> filters.Filter {
@@ -57,11 +72,16 @@ fn objective_depth(filter: filters.Filter) -> Int {
 
 // What a filter or a sort order can reach. Each table has only the team's own rows, so none needs a
 // rule as well.
-fn table_for(member: Member, up_to: Int?, name: Str) -> db_query.Table {
+fn table_for(member: Member, up_to: Int?, last_naming: Int?, name: Str) -> db_query.Table {
   from constants
 
   var team_events = access.events(member).read_only()
   if up_to is some(last) { team_events = team_events.where("number <= {last}") }
+
+  var relations: List<db_query.Relation> = [to_objectives("objective", "objectives")]
+  if last_naming is not none {
+    relations.push(to_objectives("saved_objective", "saved_objectives"))
+  }
 
   match name {
     "events" => db_query.table(
@@ -75,10 +95,7 @@ fn table_for(member: Member, up_to: Int?, name: Str) -> db_query.Table {
       ],
       rule: filters.everything(),
       key: ["number"],
-      relations: [
-        db_query.relation("objective", "id", "shares", "event_id")
-          .then("objective_id", "objectives", "id"),
-      ],
+      relations,
     )
     "shares" => db_query.table(
       access.shares(member).read_only(),
@@ -91,8 +108,17 @@ fn table_for(member: Member, up_to: Int?, name: Str) -> db_query.Table {
       fields: [column("id", :uuid), column("name", :text)],
       rule: filters.everything(),
     )
+    "saved_objectives" => db_query.table(
+      objectives.as_named_after(member, last_naming else panic("only a view has this relation")),
+      fields: [column("id", :uuid), column("name", :text)],
+      rule: filters.everything(),
+    )
     else => panic("a relation names one of the tables above")
   }
+}
+
+fn to_objectives(relation: Str, table: Str) -> db_query.Relation {
+  db_query.relation(relation, "id", "shares", "event_id").then("objective_id", table, "id")
 }
 
 pub type EventPage { items: List<Event>, total_cents: Int, next: Text? }

@@ -1,4 +1,5 @@
-// Saved views. Each is a search, and the number of the team's latest event when it was saved.
+// Saved views. Each is a search, and the numbers of the team's latest event and naming when it
+// was saved.
 import error
 import json { Json }
 import sql { Row }
@@ -22,20 +23,24 @@ pub fn add_routes(edit router: http.Router<Bearer>) {
   routes.query(edit router, "GET /views/:id/events", list_view_events)
 }
 
-pub data View is Json, Row {
+pub data View is Row {
   id: Id<Views>,
   name: Text,
   filter: Text,
   sort: Text,
   last_event_number: Int,
+  last_naming_number: Int = 0,  // The database fills this in, and replies leave it out.
 }
+
+pub View is Json { skip last_naming_number }
+pub View is row_ids.Searchable
 
 // Whether to look at the events that were recorded after the view was saved, too.
 pub data Scope is http.Query { include_new: Bool = false }
 
 pub fn View.query(self, member: Member, scope: Scope) -> db_query.Query {
   up_to: Int? = if scope.include_new { none } else { @last_event_number }
-  Search { filter: @filter, sort: @sort }.saved_query(member, up_to)
+  Search { filter: @filter, sort: @sort }.saved_query(member, up_to, @last_naming_number)
 }
 
 type SearchText = Text where it.size <= 10_000

@@ -1,12 +1,13 @@
 import keys
 import tasks
-import server/scenarios { kill, start }
+import server/scenarios { Reply, kill, start }
 import server/test_db
 import ./database
 import ./main
 import ./scenes {
-  admin, breaks_constraint, breaks_rule, new_lead, new_member, new_objective, new_team, new_view,
-  numbers_at, send_sql, spend, spend_on_launch_and_hiring, summary, with_server,
+  admin, items_in, search_path, with_token, breaks_constraint, breaks_rule, new_lead, new_member,
+  new_objective, new_team, new_view, numbers_at, send_sql, spend, spend_on_launch_and_hiring,
+  summary, with_server,
 }
 
 with scenarios
@@ -126,6 +127,12 @@ test "a member's views go when they're removed, and the events that they recorde
   })
 }
 
+const changes_to_names: List<Sql> = [
+  "insert into objective_name select team_id, id, 'Lanch', 0, 0 from objective",
+  "update objective_name set name = 'Lanch'",
+  "delete from objective_name",
+]
+
 test "the database refuses to change what a filter reads" {
   with_server(() => {
     ann = new_lead("ann")
@@ -133,7 +140,20 @@ test "the database refuses to change what a filter reads" {
     expect breaks_rule("event_never_changes", "update event set category = 'ads'")
     expect breaks_rule("share_never_changes", "update share set position = 1 - position")
     expect breaks_rule("share_stays", "delete from share where cents = 0")
-    expect breaks_rule("objective_never_changes", "update objective set name = name || '2'")
+
+    // A foreign key isn't enough, since the same statement can put another row in the old place.
+    launch = ann.get("/objectives").text_at("items.1.id")
+    expect breaks_rule(
+      "only_objective_name_changes",
+      """
+        with moved as (update objective set id = gen_random_uuid() where name = 'Launch' returning *)
+        insert into objective select {launch}::text::uuid, team_id, 'Merger' from moved
+        """,
+    )
+
+    for statement in changes_to_names {
+      expect breaks_constraint("name_comes_from_its_objective", statement)
+    }
   })
 }
 
@@ -256,5 +276,121 @@ test "the database refuses to change a view, or to save one that covers events y
         select team_id, id, 'Ahead', '', '', 2 from member
         """,
     )
+  })
+}
+
+// ## Renamed objectives
+
+fn rename_by_sql(old_name: Str, name: Str) {
+  send_sql("update objective set name = {name} where name = {old_name}")
+}
+
+fn events_path(view: Reply) -> Text { "/views/{view.text_at("id")}/events" }
+
+test "a view matches the same events after a rename, however its filter reads the name" {
+  with_server(() => {
+    ann = new_lead("ann")
+    _ = spend_on_launch_and_hiring(ann)
+    cases: List<(Text, List<Int>)> = [
+      ("objective.name = 'Launch'", [2, 1]),
+      ("objective.name = 'zebra'", []),
+      ("not objective.name in ('Launch', 'Merger')", [3]),
+      ("objective.name starts_with 'h' and amount_cents < 500", [3]),
+      ("number = 3 or objective.name < 'I'", [3, 1]),
+      ("objective.any(name > ^category)", []),
+    ]
+
+    views = cases.map(((filter, _)) => new_view(ann, filter, filter))
+
+    // The two objectives end up with each other's names.
+    for (old_name, name) in [("Launch", "zebra"), ("Hiring", "Launch"), ("zebra", "Hiring")] {
+      rename_by_sql(old_name, name)
+      for at, (_, numbers) in cases {
+        path = events_path(views[at])
+        expect numbers_at(ann, path, limit: 1) == numbers
+        expect numbers_at(ann, "{path}?include_new=true") == numbers
+        expect ann.get(path.trim_suffix("/events")).body == views[at].body
+      }
+    }
+  })
+}
+
+test "each view goes by the names of its own time, though no event was recorded in between" {
+  with_server(() => {
+    ann = new_lead("ann")
+    _ = spend_on_launch_and_hiring(ann)
+    filter = "objective.name = 'Launch'"
+    first = new_view(ann, "First", filter)
+    rename_by_sql("Launch", "Party")
+    second = new_view(ann, "Second", filter)
+    rename_by_sql("Hiring", "Launch")
+    third = new_view(ann, "Third", filter)
+    rename_by_sql("Launch", "Staff")
+    expect numbers_at(ann, events_path(first)) == [2, 1]
+    expect numbers_at(ann, events_path(second)) == []
+    expect numbers_at(ann, events_path(third)) == [3, 1]
+    expect not third.contains("naming")
+  })
+}
+
+test "a view shows, sorts and totals by the current names" {
+  with_server(() => {
+    ann = new_lead("ann")
+    _ = spend_on_launch_and_hiring(ann)
+    path =
+      events_path(new_view(ann, "Both", "objective.name in ('Launch', 'Hiring')", "objective.name"))
+    expect numbers_at(ann, path, limit: 1) == [1, 3, 2]
+
+    rename_by_sql("Launch", "Big launch")
+    expect numbers_at(ann, path, limit: 1) == [1, 2, 3]
+    expect ann.get(path).text_at("items.1.shares.0.objective.name") == "Big launch"
+    expect items_in(ann.get(path.replace("events", "totals")))
+      == ["Big launch 9001 2", "Hiring 5250 2"]
+  })
+}
+
+test "with new events, a view follows a renamed objective, and knows a later one by its current name" {
+  with_server(() => {
+    ann = new_lead("ann")
+    lanch = new_objective(ann, "Lanch")
+    _ = spend(ann, 100, [lanch])
+    path = events_path(new_view(ann, "Lanch", "objective.name = 'Lanch'", "number"))
+    rename_by_sql("Lanch", "Launch")
+    for goal in [lanch, new_objective(ann, "Lunch")] { _ = spend(ann, 100, [goal]) }
+    expect numbers_at(ann, "{path}?include_new=true") == [1, 2]
+
+    rename_by_sql("Lunch", "Lanch")
+    expect numbers_at(ann, "{path}?include_new=true") == [1, 2, 3]
+    expect numbers_at(ann, path) == [1]
+  })
+}
+
+test "a view that was saved before the upgrade keeps its events after a rename" {
+  stored: List<Sql> = [
+    "insert into team (name) values ('Growth')",
+    "insert into member (team_id, name) select id, 'Ann' from team",
+    "insert into objective (team_id, name) select id, 'Lanch' from team",
+    insert_event(1),
+    """
+      insert into saved_view (team_id, member_id, name, filter, sort, last_event_number)
+      select team_id, id, 'Old', 'objective.name = "Lanch"', '', 1 from member
+      """,
+  ]
+
+  test_db.run(main.main, database.Migrations.steps[..24], inserts: stored, () => {
+    member = admin().get("/teams/{admin().get("/teams").text_at("items.0.id")}/members")
+    token = admin().post("/members/{member.text_at("items.0.id")}/token", "").text_at("token")
+    ann = with_token("ann", token)
+    rename_by_sql("Lanch", "Launch")
+    expect numbers_at(ann, "/views/{ann.get("/views").text_at("items.0.id")}/events") == [1]
+  })
+}
+
+test "neither a search nor a new view can use the relation that has a view's names" {
+  with_server(() => {
+    ann = new_lead("ann")
+    expect ann.get(search_path("saved_objective.name = 'Launch'")).status() == 400
+    expect new_view(ann, "Bad", "saved_objective.name = 'Launch'").status() == 400
+    expect new_view(ann, "Bad", "", "saved_objective.name").status() == 400
   })
 }

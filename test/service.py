@@ -47,7 +47,7 @@ def running():
     server = subprocess.Popen([os.environ["PROGRAM"]], env={**os.environ, "ADMIN_TOKEN": ADMIN_TOKEN})
     try:
         wait_until_up()
-        for table in ["event", "share", "objective"]:
+        for table in ["event", "share", "objective", "objective_name"]:
             psql(f"alter table {table} set (autovacuum_enabled = off)")
         yield
     finally:
@@ -56,7 +56,7 @@ def running():
 
 
 def analyze():
-    psql("analyze team, member, objective, event, share")
+    psql("analyze team, member, objective, objective_name, event, share")
 
 
 def search_path(filter, sort="", **more):
