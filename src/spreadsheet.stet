@@ -10,10 +10,11 @@ import server/db_query
 import server/http
 import server/row_ids { Id }
 import server/sheets
-import ./access { Bearer, Member, Views }
+import ./access { Bearer, Member, Objectives, Views }
 import ./balances { Balance, Months }
 import ./events { Event }
 import ./money { Cents }
+import ./objectives { Objective }
 import ./paging { max_page_size }
 import ./plans
 import ./routes
@@ -41,13 +42,15 @@ pub fn add_routes(edit router: http.Router<Bearer>) {
 // each share.
 data Line is csv.Csv { event: Int, date: Date, category: Text, objective: Text, cents: Cents }
 
-fn lines_of(event: Event) -> List<Line> {
+fn lines_of(event: Event, names: Map<Id<Objectives>, Text>) -> List<Line> {
   claim result.sum(line => line.cents) == event.amount_cents
 
   // Each share has one line, under its own objective's name.
   claim result.size == event.shares.size
   claim every at, line in result {
-    line.objective == event.shares[at].objective.name and line.cents == event.shares[at].cents
+    names.get(event.shares[at].objective.id) is some(name)
+      and line.objective == name
+      and line.cents == event.shares[at].cents
   }
 
   claim every line in result {
@@ -58,22 +61,31 @@ fn lines_of(event: Event) -> List<Line> {
     event: event.number,
     date: event.date,
     category: event.category,
-    objective: share.objective.name,
+    objective: names.get(share.objective.id) else panic("an objective is older than its shares"),
     cents: share.cents,
   })
 }
 
 data Match is Row { number: Int }
 
-// This first lists the matches, from one snapshot, and then reads and sends a batch of them at a
-// time. Events never change, so the batches agree, and a slow client holds no database connection.
+data Matches { numbers: List<Int> = [], names: Map<Id<Objectives>, Text> = Map() }
+
+// This first lists the matches and the objectives' names, from one snapshot, and then reads and
+// sends a batch of the events at a time. Nothing else about an event can change, so the batches
+// agree, and a slow client holds no database connection.
 fn download_view(member: Member, edit out: http.Stream, id: Id<Views>, scope: Scope) {
   view = db.snapshot(tx => views.find_view(member, edit tx, id))
-  var numbers = List<Int>()
+  var matches = Matches {}
   Work.downloading.in_turn(member.team_id(), () => {
-    db.long_snapshot(edit numbers, (tx, found) => {
+    db.long_snapshot(edit matches, (tx, found) => {
       plans.choose(edit tx, member)
-      for each in tx.all(view.query(member, scope).select<Match>()) { found.push(each.number) }
+      for each in tx.all(view.query(member, scope).select<Match>()) {
+        found.numbers.push(each.number)
+      }
+
+      for each in tx.all<Objective>("select * from {access.objectives(member)}") {
+        found.names[each.id] = each.name
+      }
     })
   })
 
@@ -82,9 +94,9 @@ fn download_view(member: Member, edit out: http.Stream, id: Id<Views>, scope: Sc
     sheet.write_header<Line>()
     to.add("\u{feff}{sheet.take_text()}")  // Without this mark, Excel doesn't read it as UTF-8.
 
-    for batch in numbers.chunks(max_page_size) {
+    for batch in matches.numbers.chunks(max_page_size) {
       for event in db.snapshot(tx => events.numbered(edit tx, member, batch)) {
-        for line in lines_of(event) {
+        for line in lines_of(event, matches.names) {
           sheet.write_record(line) catch _ { panic("a line has the header's columns") }
         }
       }

@@ -1,5 +1,6 @@
 import keys
-import server/scenarios { Reply }
+import tasks
+import server/scenarios { Reply, set_peer }
 import ./scenes {
   new_lead, new_member, new_objective, new_team, new_view, rows_in, send_sql, spend, spend_many,
   is_too_large, with_server,
@@ -94,6 +95,30 @@ test "a download that fails after some of it was sent doesn't look whole" {
     path = "/views/{new_view(ann, "All", "").text_at("id")}/events.csv"
     download = simulate(() => ann.get(path))
     if download.end is :status(200) { expect cells(download).size == max_page_size + 1 }
+  })
+}
+
+test "a download has one name for an objective, though it's renamed between the batches" {
+  with_server(() => {
+    ann = new_lead("ann")
+    _ = new_objective(ann, "Name 0")
+    insert_events(3 * max_page_size, "travel")
+    path = "/views/{new_view(ann, "All", "objective.name = 'Name 0'").text_at("id")}/events.csv"
+    set_peer("sql", :slow(200ms))
+    ((download, downloaded_at), renamed_until) = tasks.all(
+      () => (ann.get(path), Clock.now()),
+      () => {
+        for n in 1..=40 {
+          send_sql("update objective set name = 'Name ' || {n}::bigint")
+        }
+
+        Clock.now()
+      },
+    )
+
+    names = cells(download).map(line => copy line[3])
+    expect downloaded_at < renamed_until and names[0] != "Name 0"
+    expect names.size == 3 * max_page_size and Set.of(names).size == 1
   })
 }
 
