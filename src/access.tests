@@ -6,7 +6,7 @@ import server/scenarios { TestClient }
 import server/two_worlds
 import ./scenes {
   Part, admin, breaks_constraint, budget, new_lead, new_member, new_objective, new_team, new_view,
-  numbers_at, search_path, spend, spend_in_parts, with_server,
+  numbers_at, rename, search_path, spend, spend_in_parts, with_server,
 }
 
 with scenarios
@@ -21,6 +21,7 @@ fn set_up_team(name: Str) -> Customer {
   _ = budget(lead, goals[1], "2027-01", 300)
   _ = lead.delete("/objectives/{goals[1]}/budgets/2027-01")
   views = ["all", "more"].map(view => new_view(lead, "{name} {view}", "").text_at("id"))
+  _ = rename(lead, goals[1], "{name} staff")
   for list in [
     "/objectives",
     "/events",

@@ -9,7 +9,7 @@ import server/row
 import server/row_ids { Id }
 import ./access { Bearer, Member, Objectives }
 import ./money { max_cents }
-import ./objectives { Objective }
+import ./objectives { find_objective }
 import ./paging { Paging }
 import ./routes
 
@@ -59,9 +59,4 @@ fn list_budgets(member: Member, edit tx: Tx, id: Id<Objectives>, paging: Paging)
     "month",
     paging.page(),
   )
-}
-
-// Another team's objective gets 404, as if it didn't exist.
-fn find_objective(edit tx: Tx, member: Member, id: Id<Objectives>) -> Objective {
-  error.found(tx.find<Objective>(access.objectives(member), id))
 }

@@ -4,6 +4,7 @@ import json { Json }
 import sql { Row }
 import server/db { Page, Tx }
 import server/http { Created }
+import server/row
 import server/row_ids { Id }
 import ./access { Bearer, Member, Objectives }
 import ./name { Name }
@@ -13,6 +14,7 @@ import ./routes
 pub fn add_routes(edit router: http.Router<Bearer>) {
   routes.change(edit router, "POST /objectives", add_objective)
   routes.query(edit router, "GET /objectives", list_objectives)
+  routes.change(edit router, "PATCH /objectives/:id", rename_objective)
 }
 
 data NewObjective is Json { name: Name }
@@ -37,8 +39,35 @@ fn add_objective(member: Member, edit tx: Tx, new: NewObjective) -> Created<Obje
       insert into {access.objectives(member)} (name) values ({new.name})
       on conflict (team_id, name) do nothing returning *
       """)
-      else fail error.conflict("your team has an objective with that name", code: "name_taken")
+      else fail name_taken()
   )
+}
+
+fn rename_objective(
+  member: Member,
+  edit tx: Tx,
+  id: Id<Objectives>,
+  new: NewObjective,
+) -> Objective {
+  objective = find_objective(edit tx, member, id)
+  if objective.name == new.name { return objective }
+
+  // The team is locked, so a name that's free now stays free until the commit.
+  holder = tx.one<Objective>("select * from {access.objectives(member)} where name = {new.name}")
+  if holder is not none { fail name_taken() }
+
+  row.required(tx.execute_one<Objective>("""
+    update {access.objectives(member)} set name = {new.name} where id = {id} returning *
+    """))
+}
+
+fn name_taken() -> error.Error {
+  error.conflict("your team has an objective with that name", code: "name_taken")
+}
+
+// Another team's objective gets 404, as if it didn't exist.
+pub fn find_objective(edit tx: Tx, member: Member, id: Id<Objectives>) -> Objective {
+  error.found(tx.find<Objective>(access.objectives(member), id))
 }
 
 fn list_objectives(member: Member, edit tx: Tx, paging: Paging) -> Page<Objective> {

@@ -1,6 +1,11 @@
 import keys
-import server/scenarios
-import ./scenes { named, new_lead, new_member, new_objective, new_team, with_server }
+import tasks
+import server/scenarios { Reply, TestClient }
+import server/test_db
+import ./scenes {
+  admin, budget, items_in, new_view, rename, rows_in, search_path, spend, summary, totals_in, named,
+  new_lead, new_member, new_objective, new_team, with_server,
+}
 
 with scenarios
 with Keys, keys.KeyChecks = scenes.test_keys()
@@ -21,5 +26,189 @@ test "an objective's name is only taken within its team" {
     expect ann.post("/objectives", named("Launch")).status() == 201
     expect ann.post("/objectives", named("Launch")).status() == 409
     expect bo.post("/objectives", named("Launch")).status() == 201
+  })
+}
+
+// ## Renaming
+
+// Ann and Cy are in one team, and the ids are its objectives'. Bo is in another.
+data Slip {
+  ann: TestClient,
+  cy: TestClient,
+  bo: TestClient,
+  lanch: Text,
+  hiring: Text,
+  merger: Text,
+}
+
+fn spend_on_lanch() -> Slip {
+  team = new_team("Growth")
+  (ann, cy, bo) = (new_member(team, "ann").client, new_member(team, "cy").client, new_lead("bo"))
+  [lanch, hiring, merger] = ["Lanch", "Hiring", "Merger"].map(name => new_objective(ann, name))
+    else panic("there are three")
+  _ = budget(ann, lanch, "2027-01", 8000)
+  _ = spend(ann, 10001, [lanch, hiring], "travel", "2027-01-05")
+  _ = spend(ann, 4000, [lanch], "ads", "2027-01-31")
+  _ = spend(ann, 900, [merger], "travel", "2027-02-01")
+  for name in ["Lanch", "Launch"] { _ = new_objective(bo, name) }
+  Slip { ann, cy, bo, lanch, hiring, merger }
+}
+
+fn names_of(lead: TestClient) -> List<Text> {
+  page = lead.get("/objectives")
+  List.filled_by(page.int_at("items.size"), at => page.text_at("items.{at}.name"))
+}
+
+fn is_taken(reply: Reply) -> Bool {
+  reply.status() == 409 and reply.text_at("code") == "name_taken"
+}
+
+test "a renamed objective keeps its id and its shares, and searches go by its new name" {
+  with_server(() => {
+    Slip { ann, cy, bo, lanch, .. } = spend_on_lanch()
+    renamed = rename(cy, lanch, "Launch")
+    expect renamed.status() == 200
+    expect renamed.body == json.object().put("id", lanch).put("name", "Launch").finish()
+    expect names_of(ann) == ["Hiring", "Launch", "Merger"] and names_of(bo) == ["Lanch", "Launch"]
+
+    event = ann.get("/events/{ann.get(search_path("number = 1")).text_at("items.0.id")}")
+    expect [0, 1].map(at => event.text_at("shares.{at}.objective.name")) == ["Launch", "Hiring"]
+    expect scenes.ints_in(event, "shares", "cents") == [5001, 5000]
+    expect summary(ann.get(search_path(`objective.name = "Launch"`))) == ([2, 1], 14001)
+    expect summary(ann.get(search_path(`objective.name = "Lanch"`))) == ([], 0)
+  })
+}
+
+test "spreadsheets, totals and budgets show the new name, in its new place" {
+  with_server(() => {
+    Slip { ann, cy, lanch, .. } = spend_on_lanch()
+    _ = rename(cy, lanch, "Launch")
+    view = new_view(ann, "Travel", `category = "travel"`).text_at("id")
+    _ = rename(ann, lanch, "Big launch")
+    expect rows_in(ann.get("/views/{view}/events.csv"))[1..] == [
+      "3,2027-02-01,travel,Merger,900",
+      "1,2027-01-05,travel,Big launch,5001",
+      "1,2027-01-05,travel,Hiring,5000",
+    ]
+
+    totals = ann.get("/totals")
+    expect items_in(totals) == ["Big launch 9001 2", "Hiring 5000 1", "Merger 900 1"]
+    expect totals_in(totals) == (14901, 14901)
+    expect items_in(ann.get("/budgets?from=2027-01"))
+      == ["Big launch 8000 9001 -1001", "Hiring 5000", "Merger 0"]
+  })
+}
+
+// Each row's `ctid` changes whenever it's written.
+fn stored() -> List<List<Text?>> {
+  test_db.rows("""
+    select ctid || objective::text from objective
+    union select ctid || objective_name::text from objective_name order by 1
+    """)
+}
+
+test "another objective's name is taken, its own changes nothing, and another case is a rename" {
+  with_server(() => {
+    Slip { ann, lanch, hiring, .. } = spend_on_lanch()
+    _ = rename(ann, lanch, "Big launch")
+    before = stored()
+    expect is_taken(rename(ann, hiring, "Merger"))
+    same = rename(ann, hiring, "Hiring")
+    expect same.status() == 200
+      and same.text_at("id") == hiring
+      and same.text_at("name") == "Hiring"
+    expect stored() == before
+
+    expect rename(ann, hiring, "HIRING").status() == 200
+    expect names_of(ann) == ["Big launch", "HIRING", "Merger"]
+  })
+}
+
+test "an old name is free at once, and brings no spending or budgets with it" {
+  with_server(() => {
+    Slip { ann, lanch, hiring, .. } = spend_on_lanch()
+    for name in ["Launch", "Big launch"] { _ = rename(ann, lanch, name) }
+    added = ann.post("/objectives", named("Launch"))
+    expect added.status() == 201 and added.text_at("id") != lanch
+    expect items_in(ann.get("/objectives/{added.text_at("id")}/budgets")).is_empty()
+    expect summary(ann.get(search_path(`objective.name = "Launch"`))) == ([], 0)
+
+    expect rename(ann, hiring, "Lanch").status() == 200
+    expect summary(ann.get(search_path(`objective.name = "Lanch"`))) == ([1], 10001)
+    expect items_in(ann.get("/objectives/{hiring}/budgets")).is_empty()
+  })
+}
+
+test "a rename that isn't valid, or isn't the team's own, is refused and changes nothing" {
+  with_server(() => {
+    Slip { ann, bo, hiring, merger, .. } = spend_on_lanch()
+    _ = rename(ann, hiring, "HIRING")
+    (path, before) = ("/objectives/{merger}", stored())
+    for name in ["", " Deal", "a".repeat(101), "a\0b"] {
+      expect rename(ann, merger, name).status() == 400
+    }
+
+    for body in [`{}`, `{"name": "Deal", "id": "x"}`, `{"name": null}`, `{"name": 7}`, ""] {
+      expect ann.patch(path, body).status() == 400
+    }
+
+    expect ann.patch("{path}?dry_run=true", named("Deal")).status() == 400
+
+    // Those are a free name, one of Ann's, the objective's own, and one of Bo's.
+    for name in ["Deal", "HIRING", "Merger", "Launch"] {
+      (theirs, missing) =
+        (rename(bo, merger, name), rename(bo, "00000000-0000-4000-8000-000000000000", name))
+      expect theirs.status() == 404 and missing.status() == 404 and theirs.body == missing.body
+    }
+
+    expect rename(admin(), merger, "Deal").status() == 403
+    expect ann.delete(path).status() == 405
+    expect stored() == before
+  })
+}
+
+test "a retried rename gets its first reply, and doesn't undo a later one" {
+  with_server(() => {
+    Slip { ann, cy, merger, .. } = spend_on_lanch()
+    keyed = ann.with_header("idempotency-key", "k1")
+    first = rename(keyed, merger, "Deal")
+    _ = rename(cy, merger, "Takeover")
+    retry = rename(keyed, merger, "Deal")
+    expect retry.status() == 200 and retry.body == first.body and first.text_at("name") == "Deal"
+    expect rename(keyed, merger, "Buyout").status() == 409
+    expect names_of(ann) == ["Hiring", "Lanch", "Takeover"]
+  })
+}
+
+test "of the renames and new objectives that want a name at once, just one gets it" {
+  adders = each(0, 2)
+  with_server(() => {
+    Slip { ann, cy, lanch, hiring, merger, .. } = spend_on_lanch()
+    replies = tasks.map_index(3 + adders, at => {
+      lead = if at % 2 == 0 { ann } else { cy }
+      if at < adders { return lead.post("/objectives", named("Deal")) }
+      rename(lead, [lanch, hiring, merger][at - adders], "Deal")
+    })
+
+    expect replies.count(reply => reply.status() is 200 | 201) == 1
+    expect replies.count(is_taken) == replies.size - 1
+    expect names_of(ann).count(name => name == "Deal") == 1
+  })
+}
+
+test "a view that's saved while others rename goes on matching what it first did" {
+  with_server(() => {
+    Slip { ann, cy, lanch, .. } = spend_on_lanch()
+    seen = tasks.map_index(8, at => {
+      expect rename(cy, lanch, if at % 2 == 0 { "Launch" } else { "Lanch" }).status() == 200
+      view = new_view(ann, "View {at}", `objective.name = "Lanch"`)
+      path = "/views/{view.text_at("id")}/events"
+      (path, summary(ann.get(path)))
+    })
+
+    for name in ["Lanch", "Launch"] {
+      _ = rename(cy, lanch, name)
+      for (path, first) in seen { expect summary(ann.get(path)) == first }
+    }
   })
 }

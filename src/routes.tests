@@ -161,6 +161,8 @@ fn examples() -> List<Example> {
 
     body = if method == "PUT" {
       `{"cents":8000}`
+    } else if method == "PATCH" {
+      named("Renamed")
     } else if method != "POST" {
       ""
     } else if pattern == "/events" {

@@ -44,6 +44,10 @@ pub fn new_objective(lead: TestClient, name: Str) -> Text {
   lead.post("/objectives", named(name)).text_at("id")
 }
 
+pub fn rename(lead: TestClient, objective_id: Str, name: Str) -> Reply {
+  lead.patch("/objectives/{objective_id}", named(name))
+}
+
 pub data Part is json.Json { objective_id: Text, weight: Int? = none }
 
 pub fn spend_in_parts(
