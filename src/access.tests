@@ -124,6 +124,25 @@ test "a team can't tell that another has used a name, a number or an idempotency
   })
 }
 
+test "a team can't tell what another has renamed an objective to, even by trying a rename" {
+  set_time_limit(5m)
+  two_worlds.run(with_server, worlds => {
+    (anns_account, bo) = (new_member(new_team("Growth"), "ann"), new_lead("bo"))
+    ann = anns_account.client
+    (anns_goal, bos_goal) = (new_objective(ann, "Lanch"), new_objective(bo, "Lanch"))
+    _ = spend(bo, 100, [bos_goal])
+    view = new_view(bo, "Guess", "objective.name in ('Lanch', 'Merger')").text_at("id")
+    _ = worlds.secretly(owner: ann, outsiders: [bo], () => rename(ann, anns_goal, "Merger"))
+    for goal in [anns_goal, bos_goal] {
+      for name in ["Merger", "Lanch"] { _ = rename(bo, goal, name) }
+    }
+
+    _ = bo.get("/views/{view}/events")
+    try_budgets(bo, anns_goal)
+    _ = bo.delete("/members/{anns_account.id}")
+  })
+}
+
 const sorts: List<Text> = ["", "amount_cents", "-category", "objective.name", "-objective.name"]
 
 // Searches that tell the two events below apart, if they can see them. A `like` pattern that ends

@@ -1,5 +1,5 @@
-// Compares random searches, views, spreadsheets, totals and budgets with a plain model, written
-// from the spec.
+// Compares random searches, views, spreadsheets, totals, budgets and renames with a plain model,
+// written from the spec.
 import csv
 import json
 import keys
@@ -7,7 +7,7 @@ import random
 import server/scenarios { TestClient }
 import ./paging { max_page_size }
 import ./scenes {
-  Part, budget, new_lead, new_objective, new_view, search_path, spend_in_parts, with_server,
+  Part, budget, new_lead, new_objective, new_view, rename, search_path, spend_in_parts, with_server,
 }
 
 with scenarios
@@ -593,5 +593,108 @@ test "each run of months agrees with the model, and what an objective spent is i
         }
       }
     }
+  })
+}
+
+// ## Renames
+
+// Returns the event with its objectives named as they are in `known`, if they're there.
+fn Spent.with_names(take self, known: [Goal]) -> Spent {
+  for edit share in @shares {
+    for goal in known {
+      if goal.id == share.objective.id { share.objective.name = goal.name }
+    }
+  }
+
+  self
+}
+
+// There are few names, so one is often taken, and often passes from one objective to another.
+fn Team.rename_at_random(edit self, edit rng: random.Rng) {
+  (at, name) = (rng.below(@goals.size), pick(edit rng, goals + ["Lanch", "HIRING"]))
+  is_taken = @goals.any(goal => goal.name == name and goal.id != @goals[at].id)
+  expect rename(@lead, @goals[at].id, name).status() == if is_taken { 409 } else { 200 }
+  if is_taken { return }
+
+  @goals[at].name = name
+  @spent = @spent.map(event => event.with_names(@goals))
+}
+
+// `known` is the team's objectives when the view was saved, and `matched` its events' numbers.
+data SavedView {
+  path: Text,
+  condition: Condition,
+  order: List<SortKey>,
+  known: List<Goal>,
+  matched: List<Int>,
+}
+
+// Its filter tests an objective's name, and maybe something else too.
+fn Team.save_at_random(self, name: Str, edit rng: random.Rng) -> SavedView {
+  operator = pick(edit rng, Field.objective_name.operators())
+  on_name = Condition.compare(:objective_name, operator, Value { text: pick(edit rng, goals) })
+  condition: Condition = match rng.below(4) {
+    0 => on_name
+    1 => :unless(on_name)
+    2 => :both(on_name, random_condition(edit rng, @spent, 1))
+    else => :either(random_condition(edit rng, @spent, 1), on_name)
+  }
+
+  order = random_order(edit rng)
+  view = new_view(@lead, name, condition.filter(), sort_text(order))
+  matched = expected(@spent, condition, order)
+  expect events_at(@lead, search_path(condition.filter(), sort_text(order))) == matched
+  SavedView {
+    path: "/views/{view.text_at("id")}",
+    condition,
+    order,
+    known: @goals,
+    matched: matched.map(event => event.number),
+  }
+}
+
+fn Team.check_view(self, view: SavedView) {
+  by: List<Text> = ["objective"]
+  cases: List<(Text, List<Spent>)> = [
+    ("include_new=false", @spent.filter(event => view.matched.has(event.number))),
+    (
+      "include_new=true",
+      @spent.filter(event => view.condition.holds(event.with_names(view.known))),
+    ),
+  ]
+
+  for (query, events) in cases {
+    (listed, totals) = (in_order(events, view.order), expected_totals(events, by))
+    expect events_at(@lead, "{view.path}/events?{query}", limit: 7) == listed
+    expect lines_at(@lead, "{view.path}/events.csv?{query}") == listed.flat_map(sheet_lines)
+    expect report_at<Total>(@lead, "{view.path}/totals?{query}", "cents", 4) == totals
+    expect lines_at(@lead, "{view.path}/totals.csv?{query}") == totals.map(line => line.cells(by))
+  }
+}
+
+test "renames move no money, and each view keeps its events under their new names" {
+  set_time_limit(5m)
+  var rng = random.new(each(9, 10, 11))
+  with_server(() => {
+    var (ann, bo) = two_teams()
+    var planned = Map<(Text, Text), Int>(), saved = List<SavedView>()
+    for round in 0..15 {
+      if round % 5 == 4 {
+        name = "Launch {round}"
+        ann.goals.push(Goal { id: new_objective(ann.lead, name), name })
+      }
+
+      ann.spend_at_random(edit rng)
+      ann.budget_at_random(edit planned, edit rng)
+      saved.push(ann.save_at_random("View {round}", edit rng))
+      for _ in 0..3 { ann.rename_at_random(edit rng) }
+      bo.rename_at_random(edit rng)
+
+      path = "/budgets?from={months[0]}&to={months[months.size - 1]}"
+      expect report_at<Balance>(ann.lead, path, "spent_cents", 4)
+        == ann.expected_balances(planned, months)
+    }
+
+    for view in saved { ann.check_view(view) }
   })
 }

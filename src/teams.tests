@@ -104,7 +104,7 @@ test "a token that's replaced while its request waits for the team's lock record
 // All that members have written, apart from what kept their team busy.
 fn written() -> List<List<Text?>> {
   test_db.rows("""
-    select id from objective where name not like 'Busy %'
+    select md5(objective::text)::uuid as id from objective where name not like 'Busy %'
     union select id from event union select id from saved_view
     union select md5(budget::text)::uuid from budget order by id
     """)
@@ -125,12 +125,13 @@ test "once the admin has ended a member's access, no write that they'd begun is 
       () => if waits_for_team { keep_team_busy(bo) },
       () => {
         wait(2s)
-        tasks.map_index(6, at => match at {
+        tasks.map_index(7, at => match at {
           0 => late.post("/objectives", named("Hiring"))
           1 => spend(late, 666, [launch])
           2 => new_view(late, "New", "")
           3 => budget(late, launch, "2027-02", 666)
           4 => late.call("DELETE", "/objectives/{launch}/budgets/2027-01", "\{}")
+          5 => scenes.rename(late, launch, "Party")
           else => late.call("DELETE", "/views/{view}", "\{}")
         })
       },
@@ -142,6 +143,6 @@ test "once the admin has ended a member's access, no write that they'd begun is 
     )
 
     expect written() == when_ended
-    expect replies.map(reply => reply.status()) == [401, 401, 401, 401, 401, 401]
+    expect replies.map(reply => reply.status()) == [401, 401, 401, 401, 401, 401, 401]
   })
 }
