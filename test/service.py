@@ -13,11 +13,12 @@ GOALS = 20
 TRIES = 3  # Other scripts run beside this one, so a request only has to be quick once.
 
 
-def send(token, path, body=None):
+def send(token, path, body=None, method=None):
     request = urllib.request.Request(
         f"http://127.0.0.1:{os.environ['PORT']}{path}",
         data=None if body is None else json.dumps(body).encode(),
         headers={"Authorization": f"Bearer {token}", "Content-Type": "application/json"},
+        method=method,
     )
     with urllib.request.urlopen(request, timeout=60) as reply:
         return reply.read()
@@ -98,6 +99,9 @@ class Team:
             from added cross join generate_series(0, number % 3) position""")
         self.events = last
         return self
+
+    def rename(self, goal, name):
+        return call(self.token, f"/objectives/{goal}", {"name": name}, "PATCH")
 
     def save_view(self, filter, sort=""):
         """Returns the path of its events."""
