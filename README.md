@@ -8,6 +8,8 @@ Build it with `stet build`. It needs a database on Postgres 14 or later, and cre
     export ADMIN_TOKEN=$(openssl rand -hex 16)
     DATABASE_URL=postgres://localhost/ledger tmp/main &
 
+When you upgrade from a build that can't rename objectives, stop its last copy before anyone renames one. It would run saved views on the new names, so it won't start on an upgraded database.
+
 It listens on 127.0.0.1:8080, unless you set HOST or PORT. HOSTS lists the domain names that it answers to.
 
 Leave SQL_POOL at 16 connections or more, since one team may use 10 at once. A download briefly takes about 130 bytes of memory for each of its events. One of totals or budgets is held in memory until it's sent, and may take 4 GiB. A million lines with 100-letter categories take about 600 MB and 15 seconds.
@@ -18,7 +20,7 @@ A team's searches and totals are quick as soon as its events are recorded, with 
 - The one event that sets off an analysis waits for it, as do its team's other writes. That's about 0.2 seconds in a database of 100,000 events. If it outlasts the request, that gets 503, and a retry is saved without it.
 - If the analysis is cut off like that, or a long vacuum holds it up, it's tried again at the team's next thousandth event. Until one succeeds, a search by objective reads all of the team's events, which takes about 10 ms for each 10,000.
 - From 8,000 events on, Postgres can still misjudge a search, for old and new teams alike. Leaving out 25 objectives one by one takes about 3 seconds over 10,000 events, so write `not objective.name in (…)`. Its sample can also miss a team that has under a ten-thousandth of all events, whose searches by objective may then run out of time.
-- Each page of totals adds up all of the matching events again, which takes about 0.3 seconds for 200,000. A filter on objectives can make that 2 or 3 seconds.
+- Each page of totals adds up all of the matching events again, which takes about 0.3 seconds for 200,000. A filter on objectives can make that 2 or 3 seconds. With many tests on objectives joined by `or`, it can run out of time, as 8 did over 40,000 events in some databases, so write `objective.name in (…)`.
 - If the average team has only a handful of events, a large team's downloads are slower, at about 2 seconds for 10,000 events in place of 0.1.
 
 The admin adds a team and a member, and issues the member's token:
@@ -85,6 +87,7 @@ Without `.csv`, each of those is a page of JSON.
 | Admin | `POST /members/:id/token`, `DELETE /members/:id` | |
 | Member | `GET /team` | |
 | Member | `POST /objectives`, `GET /objectives` | `name` |
+| Member | `PATCH /objectives/:id` | `name` |
 | Member | `POST /events`, `GET /events/:id` | `amount_cents`, `category`, `date`, and `shares`, each an `objective_id` and a `weight` (1 by default) |
 | Member | `GET /events` | `?filter=` and `?sort=` |
 | Member | `POST /views`, `GET /views`, `GET /views/:id`, `DELETE /views/:id` | `name`, `filter`, `sort` |
@@ -100,6 +103,8 @@ A list has up to 200 `items`, or fewer with `?limit=`. If it has a `next`, pass 
 An error is `{"error": "why"}`, sometimes with a `code` or a `field`. A query parameter that a route doesn't take gets 400, with the code `unknown_name` and its name as the field, and nothing is saved. Names are exact, so `Filter` is unknown. Only `/healthz` ignores its query.
 
 An amount is split in proportion to the weights. To give exact shares, use their cents as the weights.
+
+**Renaming an objective** returns its `id` and its new `name`. It keeps its shares and budgets, everything shows the new name from then on, and the old one is free at once. A name that another of the team's objectives has gets 409, with the code `name_taken`. A saved view keeps its events, because its filter goes on using the names from when it was saved. So after "Lanch" becomes "Launch", a view of `objective.name = "Lanch"` still has that objective's spending, and shows it as Launch.
 
 **Filters** can use `amount_cents`, `category`, `date`, `number`, `id`, `objective.name` and `objective.id`. They have `=`, `!=`, `<`, `<=`, `>`, `>=`, `in (…)`, `contains`, `starts_with` and `like`, joined by `and`, `or`, `not` and parentheses. Text and ids go in quotes, and dates don't. A test on `objective` passes if any of the event's objectives does, so to leave one out, write `not objective.name = "Launch"`. To ask several things of the same objective, write `objective.any(…)`, where `^` reaches the event, as in `objective.any(name = "Launch" and ^amount_cents > 5000)`.
 
@@ -130,24 +135,27 @@ A proof sees which statements are sent to Postgres, but not what they do there. 
 - The shares that are sent to the database for a new event are that split, each with its own objective and its place in the list. An event that's read has just the shares that the database returned for it, in that order. That the query returns them all, as they were listed, is only tested.
 - A page has just the events that its query found, and its total is the sum of their amounts. That's small enough for JavaScript to read exactly. Finding those events and writing the JSON are only tested.
 - The function that reads the number of a team's latest event is only called in the transaction that let the member in, with the team's lock left on. That a new event or view is saved with that number, and that reading a view stops at it, are only tested, apart from the database's rules below.
-- The spreadsheet lines that are made for an event are one for each share, with its objective and its cents, and add up to its amount. That each of a view's events is written once is only tested.
+- The spreadsheet lines that are made for an event are one for each share, with its cents and the name that was looked up for its objective, and add up to its amount. Looking up the names, and that each of a view's events is written once, are only tested.
 - A page of totals, or of `/budgets`, has just the lines that the database returned for it, with the same figures. Its `total_cents` is the sum of their spending. Adding up each line and `all_pages_cents` is done in SQL, and is only tested, as are a total's keys and writing the JSON or the spreadsheet.
 - A line's `left_cents` is its budget less its spending, and it has one just if it has a budget. A line is refused just if one of its amounts is beyond 9,007,199,254,740,991 either side of zero.
 
 **Checked by the compiler**
-- A statement can only reach events, shares, objectives, budgets or views through the team that its caller was let into, and the admin's statements only reach teams and members. Code that tries another way doesn't compile. This trusts src/access.stet to sign callers in and say whose each table's rows are, and the library to add the team's condition. It isn't proved that no reply depends on another team's data.
+- A statement can only reach events, shares, objectives, their old names, budgets or views through the team that its caller was let into, and the admin's statements only reach teams and members. Code that tries another way doesn't compile. This trusts src/access.stet to sign callers in and say whose each table's rows are, and the library to add the team's condition. It isn't proved that no reply depends on another team's data.
 - Every route but a health check is added through src/routes.stet, which takes the names of its query parameters from its handler's types. Code that adds one in another way doesn't compile. That other names are then refused is only tested.
 
 **Checked at run time**
 - The database refuses an event whose shares don't add up, and a share or a budget of another team's objective. Each event's sum is checked again when it's read.
-- The database refuses to change or delete an event, a share or an objective, or to add a share to an event that's already recorded.
-- The database refuses to change or replace a saved view, to save one that covers events yet to come, or to give an event any number but the team's next. With the rules above, that means the events which a view looks at can't change while it exists. That its filter goes on meaning the same is only tested.
+- The database refuses to change or delete an event or a share, or to add a share to an event that's already recorded.
+- The database refuses to delete an objective, to change anything but its name, or to give two of a team's objectives the same name. It records each name that an objective has had, and refuses any other change to that record.
+- The database refuses to change or replace a saved view, to save one that covers events yet to come, or to give an event any number but the team's next. With the rules above, that means the events which a view looks at can't change while it exists. That its filter goes on meaning the same, and reads the names from when it was saved, is only tested.
 
 **Tested**
 - No route, filter or sort order shows or changes another team's data. A team gets the same replies whatever objectives, events, budgets, names and idempotency keys another has. The admin's replies don't depend on what an event holds, and nobody's depend on someone else's views. How long a search takes isn't hidden, and can depend on other teams' data.
 - Searches, saved views and spreadsheets agree with a plain model, down to each share of an unequal split. That covers each comparison of each field, each pair of sort keys, random mixes of them while more events are recorded, and views of several batches.
 - Totals agree with a plain model in each of the 15 groupings, by each route and across pages, and a view's totals add up to its spreadsheet. They accept and refuse the same filters as a search.
 - Budgets agree with a plain model for each `from` and `to` among five months, after random changes, and each objective's `spent_cents` is its own total. Members can set a budget at once, and a retry under the same key doesn't undo a later change.
+- After random renames, each objective has the same spending and budgets, and each view has the same events, under the new names, by each route. A view that was saved before the upgrade keeps its events too. A download has one name for an objective that's renamed while it's sent.
+- Of several requests that want a name at once, just one gets it. Trying a rename tells another team nothing, and a retry under the same key doesn't undo a later rename. On the built server, a team with 5,000 objectives makes 500 renames, and its views stay quick.
 - A page or a download is refused just if one of its own figures is too large, to the cent, even if that's on a download's last line. The built server downloads 100,000 lines with the longest names, and compares budgets for 5,000 objectives over every month.
 - A filter that nests tests on objectives is refused, in each spelling and position, and one with them side by side isn't. A view that was saved with one still gives its events and its spreadsheet.
 - A download of 10,000 events has each once, and one that fails partway doesn't look whole.
