@@ -127,17 +127,22 @@ A filter chooses whole events, so under `objective.name = "Launch"` there's also
 **Every figure is exact.** A reply or a download that would hold one beyond 9,007,199,254,740,991 either side of zero gets 400, with the code `total_too_large`.
 
 ## What's proved, and what isn't
-A proof sees which statements are sent to Postgres, but not what they do there. So each one below stops at the SQL, and the database's rules and the tests take over.
+A proof sees which statements are sent to Postgres, but not what they do there. So for every rule below, these jobs are only tested, apart from what the database itself refuses:
+- Finding the right rows for a team, a filter, a view or a run of months.
+- Adding up each line of totals or budgets, and `all_pages_cents`.
+- Reading a request, answering it if it's valid, and writing the JSON or the spreadsheet.
 
 **Proved**
-- A request is only let in as a member if it signed in as one, and only the caller's own membership is looked up. Its token has to be the one in the membership that was returned. Finding whose token it is and which team they're in, and reading the membership after any wait for the team's lock, are only tested.
-- Splitting an amount gives shares that add up to it. Each but the first is its proportion, rounded toward zero, and the first takes the rest. No share has the opposite sign to the amount, or is larger than it.
-- The shares that are sent to the database for a new event are that split, each with its own objective and its place in the list. An event that's read has just the shares that the database returned for it, in that order. That the query returns them all, as they were listed, is only tested.
-- A page has just the events that its query found, and its total is the sum of their amounts. That's small enough for JavaScript to read exactly. Finding those events and writing the JSON are only tested.
-- The function that reads the number of a team's latest event is only called in the transaction that let the member in, with the team's lock left on. That a new event or view is saved with that number, and that reading a view stops at it, are only tested, apart from the database's rules below.
-- The spreadsheet lines that are made for an event are one for each share, with its cents and the name that was looked up for its objective, and add up to its amount. Looking up the names, and that each of a view's events is written once, are only tested.
-- A page of totals, or of `/budgets`, has just the lines that the database returned for it, with the same figures. Its `total_cents` is the sum of their spending. Adding up each line and `all_pages_cents` is done in SQL, and is only tested, as are a total's keys and writing the JSON or the spreadsheet.
-- A line's `left_cents` is its budget less its spending, and it has one just if it has a budget. A line is refused just if one of its amounts is beyond 9,007,199,254,740,991 either side of zero.
+- A caller is only let in as a member if they signed in as one, and their token is the one in the membership that was read. Finding whose token it is and which team they're in is only tested. So is reading the membership after any wait for the team's other writes.
+- An event's shares add up to its amount. Each share but the first is in proportion to its weight, rounded toward zero, and the first takes the rest. No share has the opposite sign to the amount, or is larger than it.
+- Those are the shares that are sent to the database, each with its own objective and its place in the list. An event that's read back has exactly the shares that the database returned for it, in that order.
+- A page has exactly the events that the database returned for it. Its total is the sum of their amounts, and is small enough for JavaScript to read exactly.
+- An event makes one spreadsheet line for each share, with that share's cents and the name that was looked up for its objective. The lines add up to the event's amount. That a download has each of the view's events once is only tested.
+- A page of totals, or of `/budgets`, has one line for each that the database returned, with the same figures. Its `total_cents` is the sum of their spending. That a line of totals names the right objective, category and month is only tested.
+- In `/budgets`, a line's `left_cents` is its budget less its spending. It's there if the line has a budget, and otherwise isn't.
+- A line of totals or budgets is refused if one of its amounts is beyond 9,007,199,254,740,991 either side of zero, and otherwise isn't.
+
+That a saved view keeps its events **isn't proved**, apart from one step: the number of a team's latest event is only read during a write that has asked for the team's lock. That a new event or view is saved using that number, and that reading a view stops at it, rest on the database's rules and the tests below. So do all of the rules for renaming.
 
 **Checked by the compiler**
 - A statement can only reach events, shares, objectives, their old names, budgets or views through the team that its caller was let into, and the admin's statements only reach teams and members. Code that tries another way doesn't compile. This trusts src/access.stet to sign callers in and say whose each table's rows are, and the library to add the team's condition. It isn't proved that no reply depends on another team's data.
