@@ -43,3 +43,37 @@ README.md also says that many tests joined by `or` can run out of time over 40,0
 - Another team, a teammate, the admin and a stranger, on events, renames, budgets and each of a view's routes.
 - 3,000 renames, events, views and changes of members from 32 callers at once, with each member's write sent twice under its key. No event was recorded twice, and a key that was reused on another path got 409.
 - Killing the server three times during 3,000 events and renames, with retries. Each event was saved once, and a view kept its events.
+
+## 2027-01-07, second review, at 2769827
+The code hasn't changed since the review above, so its bug and its six points for the owner still stand. This one found another way to make totals time out, which needs no other team. No wrong figure, lost data, 500 or panic was seen.
+
+### Bug: totals under `objective.name starts_with` run out of time, even for a database's only team
+This may be the bug above. But that one needed other teams' objectives, so try a cure on both inputs.
+
+**Input.** Start with an empty database, on Postgres 15 with its default settings.
+1. Add one team with 20 objectives and 400,000 events, as `Team().load_up_to(…)` in test/service.py makes them, 1,000 at a time.
+2. Send `GET /totals` with the filter `objective.name starts_with "Goal"`.
+
+**The right answer** is 200 with the totals, in a few seconds. README.md gives "2 or 3 seconds" for 200,000 events under a filter on objectives, and only warns of many tests joined by `or`. An `in` of all 20 names chooses the same events, and takes half a second.
+
+**What the program did.** It gave 504 after 30 seconds, in both of two fresh databases. The second had a `vacuum analyze` at each size. Smaller teams are slow too:
+
+| `/totals`, in those two databases | 50,000 events | 100,000 | 200,000 | 400,000 |
+|-|-|-|-|-|
+| `objective.name starts_with "Goal"` | 2.2 s, 2.6 s | 6.4 s, 6.6 s | 17 s, 17 s | 504, 504 |
+| For comparison, the same with `by=month` | 0.1 s, 0.1 s | 0.3 s, 0.2 s | 0.5 s, 0.3 s | 0.7 s, 0.5 s |
+| For comparison, `in` with all 20 names | 0.1 s, 0.1 s | 0.2 s, 0.2 s | 0.3 s, 0.3 s | 0.5 s, 0.5 s |
+
+At 400,000 events, in the second database, `starts_with "Goal 1"` took 24 seconds and `like "Goal%"` took 29, but `contains "Goal"` took 0.5.
+
+### What else was tried, on the built server
+- **Filters.** 3,000 random ones against a separate model, with `any`, `^`, `not in`, a field or a value on either side, fractions, times of day, ids in capitals, and `%`, `_` and `\` in names. Each was paged under up to four sort keys, saved as a view and totaled. All agreed, but for one that was refused for having too many tests on objectives.
+- **Other database settings.** Text columns with an ICU collation, and a role with day-first dates, the Pacific/Apia time zone and repeatable read. Dates and filters were right, and no page skipped or repeated a line.
+- **Two copies.** Paging through each in turn, and sending each of 200 events to both at once under one key. Each was recorded once.
+- **Cursors.** Each list's on the other lists, and 4,800 damaged ones. None got a 500.
+- **Backup.** After `pg_dump` and a restore, a view from before a rename, totals, budgets and a retry under an old key gave the same replies.
+- **Lost connections.** The database's sessions were ended about four times a second, during 4,000 writes with retries and 350 downloads. Each event was saved once, and each download was whole, refused with 503, or plainly cut off.
+- **Stalled downloads.** One team's 60 didn't hold up another team. The six that I checked were cut off once their member was removed.
+- **Size.** A view of 1.5 million events downloaded in 28 seconds. Four downloads of a million lines of totals at once took 6 seconds and 1.2 GB, and another team never waited over 0.05 seconds.
+- **Other shapes of team.** 50 shares to an event, 5,000 objectives, a new month and new objectives since the last analysis, a new team beside a huge one, and 12 teams of 30,000 events. No search, total or budget took 2 seconds. Of 284 random filters over 200,000 events, only totals by objective under `starts_with` took over 4. That grouping was left out for the 184 that ran beside other teams, as it's the bug above.
+- **README.md's limits on speed.** Beside 10,000 teams of two events each, downloads of 7,000 to 80,000 events took at most 6 seconds. Over 400,000 events, totals under 12 tests joined by `or` took 3.5 seconds, and leaving out 12 objectives one by one took 0.7.
