@@ -20,11 +20,12 @@
 14. A rename moves no money: each objective has the same spending and budgets as before, to the cent.
 15. No two of a team's objectives ever have the same name, even if requests arrive at once.
 16. Nobody renames another team's objective, or learns its name by trying a rename.
+17. No rename makes a reader's pages skip or repeat anything without telling them.
 
 ## Other rules
 - A view is frozen, and only looks at later events if it's read with `include_new`.
 - A view's filter knows each objective by the name that it had when the view was saved, and one that was added later by its current name. So with `include_new`, a view of "Lanch" gains the renamed objective's later events, and those of a new objective that's named Lanch. A view shows and sorts by the current names, and its `filter` reads back as it was written.
-- A download has the names from the moment of its search, even if an objective is renamed while it's sent. Each page has the names of its own moment, so a rename between two pages of a list that goes by name can move a line or an event past the reader, or show it again.
+- A download has the names from the moment of its search, even if an objective is renamed while it's sent. Each page has the names of its own moment. A `next` that a rename has ended stays ended, even if the name is changed back.
 - An event isn't split across teams. Each team records its own part of a shared cost.
 - A page shows and totals whole events, with all their shares, even under a filter on one objective. Totals choose whole events too, and count each share under its own objective.
 - A budget belongs to the team, and any member can replace or remove it. It never stops an event being recorded. A budget of 0 is a budget.

@@ -100,6 +100,11 @@ Without `.csv`, each of those is a page of JSON.
 
 A list has up to 200 `items`, or fewer with `?limit=`. If it has a `next`, pass that as `?after=` for the next page. A page of events also has `total_cents`. A page of `/totals`, a view's totals or `/budgets` has that too, and `all_pages_cents`, which adds up every page. A spreadsheet has no pages, so it takes neither parameter.
 
+Once any of the team's objectives is renamed, an earlier `next` gets 409, with the code `names_changed`, if its list depends on their current names. Start again from the first page. Every other `next` goes on working. These are the lists that depend on names:
+- `/objectives`, `/budgets`, and any totals whose `by` has `objective`, as it does by default.
+- A search or a view's events with `objective.name` in the sort order.
+- `/events` or `/totals` with a filter that tests an objective's name.
+
 An error is `{"error": "why"}`, sometimes with a `code` or a `field`. A query parameter that a route doesn't take gets 400, with the code `unknown_name` and its name as the field, and nothing is saved. Names are exact, so `Filter` is unknown. Only `/healthz` ignores its query.
 
 An amount is split in proportion to the weights. To give exact shares, use their cents as the weights.

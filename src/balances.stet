@@ -10,7 +10,7 @@ import ./access { Bearer, Events, Member }
 import ./budgets { parse_month }
 import ./money { Figure }
 import ./objectives { Objective }
-import ./paging { Paging }
+import ./paging { Paging, find_place }
 import ./plans
 import ./routes
 
@@ -119,14 +119,15 @@ fn list_balances(member: Member, edit tx: Tx, months: Months, paging: Paging) ->
   claim if succeeds {
     any Tx.page<Sums>(_, _, _, _) returned found {
       result.items.size == found.items.size
-        and result.next == found.next
+        and any find_place(_, _, _, _) returned place { result.next == place.next(found.next) }
         and every at, balance in result.items { is_balance_of(balance, found.items[at]) }
     }
   }
 
   period = months.period()
+  place = find_place(edit tx, member, paging, goes_by_names: true)
   plans.choose(edit tx, member)
-  page = tx.page<Sums>(sums_in(member, period), "name", paging.page())
+  page = tx.page<Sums>(sums_in(member, period), "name", place.request)
   all_pages = row.required(
     tx.one<i128>("select coalesce(sum(amount_cents), 0) from {events_in(member, period)}")
   )
@@ -136,6 +137,6 @@ fn list_balances(member: Member, edit tx: Tx, months: Months, paging: Paging) ->
     total_cents: money.figure(items.sum(balance => balance.spent_cents)),
     all_pages_cents: money.figure(all_pages),
     items,
-    next: page.next,
+    next: place.next(page.next),
   }
 }

@@ -286,5 +286,13 @@ pub Migrations is db.Schema {
     ),
     // An older build would run a view's filter on the new names, so it must not start.
     db_rules.drop("objective_never_changes").block_rollback(),
+    // Each page looks up the team's latest rename, which is the last naming to have ended a name.
+    db.step(
+      "index_renames",
+      """
+        create index concurrently if not exists objective_name_by_end on objective_name (team_id, until)
+        where until is not null
+        """,
+    ),
   ]
 }

@@ -8,7 +8,7 @@ import server/row
 import server/row_ids { Id }
 import ./access { Bearer, Member, Objectives }
 import ./name { Name }
-import ./paging { Paging }
+import ./paging { Paging, find_place }
 import ./routes
 
 pub fn add_routes(edit router: http.Router<Bearer>) {
@@ -71,5 +71,7 @@ pub fn find_objective(edit tx: Tx, member: Member, id: Id<Objectives>) -> Object
 }
 
 fn list_objectives(member: Member, edit tx: Tx, paging: Paging) -> Page<Objective> {
-  tx.page<Objective>(access.objectives(member), "name", paging.page())
+  place = find_place(edit tx, member, paging, goes_by_names: true)
+  page = tx.page<Objective>(access.objectives(member), "name", place.request)
+  Page { items: page.items, next: place.next(page.next) }
 }

@@ -1,6 +1,7 @@
 import json
 import keys
 import random
+import tasks
 import server/scenarios { Reply, TestClient }
 import ./scenes {
   items_in, new_lead, new_objective, new_view, rename, spend, summary, totals_in, with_server,
@@ -209,6 +210,38 @@ test "each list's pages have each item once, or else say that a rename has chang
       }
 
       readers.retain(reader => not reader.goes_by_names)
+    }
+  })
+}
+
+test "a page that's read during a rename has a `next` that fits the names on it" {
+  with_server(() => {
+    ann = new_lead("ann")
+    hiring = spend_on_three(ann)[0]
+    firsts = tasks.map_index(12, at => {
+      if at == 0 { _ = rename(ann, hiring, "Staff") }
+      page_of(ann, "/totals")
+    })
+
+    for first in firsts {
+      last = page_of(ann, "/totals", first.text_at("next"))
+      if first.contains("Hiring") {
+        expect says_names_changed(last)
+      } else {
+        expect items_in(last) == ["Staff 5000 1"]
+      }
+    }
+  })
+}
+
+test "a `next` that's been altered gets 400, and isn't blamed on a rename" {
+  with_server(() => {
+    ann = new_lead("ann")
+    _ = spend_on_three(ann)
+    next = page_of(ann, "/totals").text_at("next")
+    for at in 0..next.size {
+      altered = "{next[..at]}{if next[at] == '1' { "2" } else { "1" }}{next[at + 1..]}"
+      expect page_of(ann, "/totals", altered).status() == 400
     }
   })
 }

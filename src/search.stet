@@ -8,7 +8,7 @@ import server/http
 import ./access { Bearer, Member }
 import ./events { Event, EventRow }
 import ./objectives
-import ./paging { Paging, max_page_size }
+import ./paging { Paging, find_place, max_page_size }
 import ./plans
 import ./routes
 
@@ -21,9 +21,14 @@ pub data Search is http.Query { filter: Text = "", sort: Text = "" }
 
 const newest_first: Str = "-date,-number"
 
+// A search that's ready to run, and whether a rename can change its events or their order.
+pub data Query { events: db_query.Query, filters_by_name: Bool, sorts_by_name: Bool }
+
+const current_name: List<Text> = ["objective", "name"]
+
 // Leaves out the events whose number is after `up_to`. Fails with 400 if the filter or the sort
 // order isn't valid.
-pub fn Search.query(self, member: Member, up_to: Int? = none) -> db_query.Query {
+pub fn Search.query(self, member: Member, up_to: Int? = none) -> Query {
   // Each level would multiply the work by the number of an event's objectives.
   error.check(
     objective_depth(@parsed_filter()) <= 1,
@@ -36,11 +41,18 @@ pub fn Search.query(self, member: Member, up_to: Int? = none) -> db_query.Query 
 // Like `query`, for a view that's already saved. It has to go on matching the same events, even if
 // its filter would now be refused. So the filter doesn't see the renames after `last_naming`,
 // though the sort order does.
-pub fn Search.saved_query(self, member: Member, up_to: Int?, last_naming: Int?) -> db_query.Query {
+pub fn Search.saved_query(self, member: Member, up_to: Int?, last_naming: Int?) -> Query {
   var filter = @parsed_filter()
   if last_naming is not none { filter = on_saved_names(filter) }
   sort = filters.parse_sort(if @sort.is_blank() { newest_first } else { @sort })
-  db_query.build("events", filter, sort, name => table_for(member, up_to, last_naming, name))
+  built =
+    db_query.build("events", filter, sort, name => table_for(member, up_to, last_naming, name))
+  tested = filter.paths() else panic("a filter that can be built has paths")
+  Query {
+    events: built,
+    filters_by_name: tested.has(current_name),
+    sorts_by_name: sort.any(key => key.path == current_name),
+  }
 }
 
 // Turns each test on `objective` into one on `saved_objective`.
@@ -137,19 +149,20 @@ fn EventPage.new(take items: List<Event>, take next: Text?) -> EventPage {
   EventPage { total_cents: items.sum(event => event.amount_cents), items, next }
 }
 
-pub fn read_page(edit tx: Tx, member: Member, query: db_query.Query, paging: Paging) -> EventPage {
+pub fn read_page(edit tx: Tx, member: Member, query: Query, paging: Paging) -> EventPage {
   // The page has just the events that this query found, and goes on from where it stopped.
   claim if succeeds {
     any db_query.Query.page_in<EventRow>(asked, _, _, _) returned found {
-      identical(asked, query)
+      identical(asked, query.events)
         and events.are_rows(result.items, found.items)
-        and result.next == found.next
+        and any find_place(_, _, _, _) returned place { result.next == place.next(found.next) }
     }
   }
 
+  place = find_place(edit tx, member, paging, query.filters_by_name or query.sorts_by_name)
   plans.choose(edit tx, member)
-  page = query.page_in<EventRow>(edit tx, paging.page())
-  EventPage(events.with_shares(edit tx, member, page.items), page.next)
+  page = query.events.page_in<EventRow>(edit tx, place.request)
+  EventPage(events.with_shares(edit tx, member, page.items), place.next(page.next))
 }
 
 fn list_events(member: Member, edit tx: Tx, search: Search, paging: Paging) -> EventPage {

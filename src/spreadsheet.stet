@@ -6,7 +6,6 @@ import sql { Row }
 import tasks
 import time { Date }
 import server/db { Tx }
-import server/db_query
 import server/http
 import server/row_ids { Id }
 import server/sheets
@@ -18,6 +17,7 @@ import ./objectives { Objective }
 import ./paging { max_page_size }
 import ./plans
 import ./routes
+import ./search
 import ./totals { Filter, Grouping, Key, Total }
 import ./turns { Work }
 import ./views { Scope }
@@ -79,7 +79,7 @@ fn download_view(member: Member, edit out: http.Stream, id: Id<Views>, scope: Sc
   Work.downloading.in_turn(member.team_id(), () => {
     db.long_snapshot(edit matches, (tx, found) => {
       plans.choose(edit tx, member)
-      for each in tx.all(view.query(member, scope).select<Match>()) {
+      for each in tx.all(view.query(member, scope).events.select<Match>()) {
         found.numbers.push(each.number)
       }
 
@@ -123,7 +123,7 @@ fn download_view_totals(
   send_totals(member, edit out, "{view.name} totals", view.query(member, scope), grouping.keys())
 }
 
-fn send_totals(member: Member, edit out: http.Stream, name: Str, query: db_query.Query, by: [Key]) {
+fn send_totals(member: Member, edit out: http.Stream, name: Str, query: search.Query, by: [Key]) {
   sums = read_in_turn(member, tx => totals.all_sums(edit tx, member, query, by))
   keys =
     by.map(key => Column { name: key.name, format: if key is :month { :general } else { :words } })

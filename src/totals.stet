@@ -13,7 +13,7 @@ import ./access { Bearer, Member, Objectives, Views }
 import ./events { EventRow }
 import ./money { Figure }
 import ./objectives { Objective }
-import ./paging { Paging }
+import ./paging { Paging, find_place }
 import ./plans
 import ./routes
 import ./search { Search }
@@ -29,7 +29,7 @@ pub fn add_routes(edit router: http.Router<Bearer>) {
 // Totals have an order of their own, so this is a search with no sort order.
 pub data Filter is http.Query { filter: Text = "" }
 
-pub fn Filter.query(self, member: Member) -> db_query.Query {
+pub fn Filter.query(self, member: Member) -> search.Query {
   Search { filter: @filter }.query(member)
 }
 
@@ -123,9 +123,9 @@ fn sums_of(member: Member, matching: sql.Rows<EventRow>, by: [Key]) -> db_query.
 }
 
 // Returns all of the lines, in order.
-pub fn all_sums(edit tx: Tx, member: Member, query: db_query.Query, by: [Key]) -> List<Sum> {
+pub fn all_sums(edit tx: Tx, member: Member, query: search.Query, by: [Key]) -> List<Sum> {
   plans.choose(edit tx, member)
-  tx.all(sums_of(member, query.rows<EventRow>(), by).select<Sum>())
+  tx.all(sums_of(member, query.events.rows<EventRow>(), by).select<Sum>())
 }
 
 pub data Total is Json {
@@ -167,7 +167,7 @@ TotalPage is Json
 fn read_page(
   edit tx: Tx,
   member: Member,
-  query: db_query.Query,
+  query: search.Query,
   by: [Key],
   paging: Paging,
 ) -> TotalPage {
@@ -175,14 +175,15 @@ fn read_page(
   claim if succeeds {
     any db_query.Query.page_in<Sum>(_, _, _, _) returned found {
       result.items.size == found.items.size
-        and result.next == found.next
+        and any find_place(_, _, _, _) returned place { result.next == place.next(found.next) }
         and every at, total in result.items { has_figures_of(total, found.items[at]) }
     }
   }
 
+  place = find_place(edit tx, member, paging, query.filters_by_name or by.has(:objective))
   plans.choose(edit tx, member)
-  matching = query.rows<EventRow>()
-  page = sums_of(member, matching, by).page_in<Sum>(edit tx, paging.page())
+  matching = query.events.rows<EventRow>()
+  page = sums_of(member, matching, by).page_in<Sum>(edit tx, place.request)
   all_pages =
     row.required(tx.one<i128>("select coalesce(sum(amount_cents), 0) from {matching} event"))
 
@@ -191,7 +192,7 @@ fn read_page(
     total_cents: money.figure(items.sum(total => total.cents)),
     all_pages_cents: money.figure(all_pages),
     items,
-    next: page.next,
+    next: place.next(page.next),
   }
 }
 

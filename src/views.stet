@@ -4,7 +4,6 @@ import error
 import json { Json }
 import sql { Row }
 import server/db { Page, Tx }
-import server/db_query
 import server/http { Created }
 import server/row_ids { Id }
 import ./access { Bearer, Member, Views }
@@ -38,7 +37,7 @@ pub View is row_ids.Searchable
 // Whether to look at the events that were recorded after the view was saved, too.
 pub data Scope is http.Query { include_new: Bool = false }
 
-pub fn View.query(self, member: Member, scope: Scope) -> db_query.Query {
+pub fn View.query(self, member: Member, scope: Scope) -> search.Query {
   up_to: Int? = if scope.include_new { none } else { @last_event_number }
   Search { filter: @filter, sort: @sort }.saved_query(member, up_to, @last_naming_number)
 }
@@ -52,7 +51,7 @@ fn save_view(member: Member, edit tx: Tx, new: NewView) -> Created<View> {
   // team's other writes are waiting.
   trial = Search { filter: new.filter, sort: new.sort }.query(member, up_to: 0)
   plans.choose(edit tx, member)
-  _ = trial.page_in<EventRow>(edit tx, db.PageRequest { limit: 1 })
+  _ = trial.events.page_in<EventRow>(edit tx, db.PageRequest { limit: 1 })
 
   // The team is locked, so every event that's committed after this view has a higher number.
   last_event_number = events.last_number(edit tx, member)
