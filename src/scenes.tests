@@ -40,6 +40,12 @@ pub fn new_member(team_id: Str, name: Str) -> Person {
 // Returns the only member of a new team.
 pub fn new_lead(name: Str) -> TestClient { new_member(new_team("{name}'s team"), name).client }
 
+// Returns the only member of the only team, for a scene that begins with those already stored.
+pub fn stored_lead() -> TestClient {
+  members = admin().get("/teams/{admin().get("/teams").text_at("items.0.id")}/members")
+  with_token("ann", admin().post("/members/{members.text_at("items.0.id")}/token", "").text_at("token"))
+}
+
 pub fn new_objective(lead: TestClient, name: Str) -> Text {
   lead.post("/objectives", named(name)).text_at("id")
 }

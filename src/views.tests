@@ -1,13 +1,12 @@
 import keys
 import tasks
-import server/scenarios { Reply, kill, start }
+import server/scenarios { Reply, TestClient, kill, start }
 import server/test_db
 import ./database
 import ./main
 import ./scenes {
-  admin, items_in, search_path, with_token, breaks_constraint, breaks_rule, new_lead, new_member,
-  new_objective, new_team, new_view, numbers_at, send_sql, spend, spend_on_launch_and_hiring,
-  summary, with_server,
+  admin, items_in, search_path, breaks_constraint, breaks_rule, new_lead, new_member, new_objective,
+  new_team, new_view, numbers_at, send_sql, spend, spend_on_launch_and_hiring, summary, with_server,
 }
 
 with scenarios
@@ -378,11 +377,86 @@ test "a view that was saved before the upgrade keeps its events after a rename" 
   ]
 
   test_db.run(main.main, database.Migrations.steps[..24], inserts: stored, () => {
-    member = admin().get("/teams/{admin().get("/teams").text_at("items.0.id")}/members")
-    token = admin().post("/members/{member.text_at("items.0.id")}/token", "").text_at("token")
-    ann = with_token("ann", token)
+    ann = scenes.stored_lead()
     rename_by_sql("Lanch", "Launch")
     expect numbers_at(ann, "/views/{ann.get("/views").text_at("items.0.id")}/events") == [1]
+  })
+}
+
+// The team's views are "Ads" and "Not ads". Since it saved them, it has added Ads, spent 700 and 50
+// on that, and renamed it twice.
+fn check_views_of_ads(lead: TestClient) {
+  [ads, others] = [0, 1].map(at => "/views/{lead.get("/views").text_at("items.{at}.id")}")
+    else panic("there are two")
+  page = lead.get("{ads}/events?include_new=true")
+  expect summary(page) == ([2, 1], 750)
+    and page.text_at("items.1.shares.0.objective.name") == "Promo"
+  expect items_in(lead.get("{ads}/totals?include_new=true")) == ["Promo 750 2"]
+  expect scenes.rows_in(lead.get("{ads}/events.csv?include_new=true"))[1..]
+    == ["2,2027-02-01,travel,Promo,50", "1,2027-02-01,travel,Promo,700"]
+
+  for path in ["{others}/events?include_new=true", "{others}/events", "{ads}/events"] {
+    expect numbers_at(lead, path) == []
+  }
+}
+
+test "a view keeps the spending of an objective that's added after it, and then renamed" {
+  with_server(() => {
+    ann = new_lead("ann")
+    _ = new_view(ann, "Ads", `objective.name = "Ads"`)
+    _ = new_view(ann, "Not ads", `not objective.name = "Ads"`)
+    ads = new_objective(ann, "Ads")
+    for (cents, name) in [(700, "Adverts"), (50, "Promo")] {
+      _ = spend(ann, cents, [ads])
+      _ = scenes.rename(ann, ads, name)
+    }
+
+    check_views_of_ads(ann)
+  })
+}
+
+fn insert_travel(number: Int, cents: Int) -> Sql {
+  """
+    with added as (
+      insert into event (team_id, number, date, category, amount_cents)
+      select id, {number}::bigint, '2027-02-01', 'travel', {cents}::bigint from team returning *)
+    insert into share select team_id, added.id, 0, objective.id, amount_cents from added join objective using (team_id)
+    """
+}
+
+test "a view that lost such spending before the upgrade has it again" {
+  stored: List<Sql> = [
+    "insert into team (name) values ('Growth')",
+    "insert into member (team_id, name) select id, 'Ann' from team",
+    """
+      insert into saved_view (team_id, member_id, name, filter, sort, last_event_number)
+      select team_id, id, title, filter, '', 0 from member,
+        (values ('Ads', 'objective.name = "Ads"'), ('Not ads', 'not objective.name = "Ads"')) saved (title, filter)
+      """,
+    "insert into objective (team_id, name) select id, 'Ads' from team",
+    insert_travel(1, 700),
+    "update objective set name = 'Adverts'",
+    insert_travel(2, 50),
+    "update objective set name = 'Promo'",
+  ]
+
+  test_db.run(main.main, database.Migrations.steps[..29], inserts: stored, () => {
+    check_views_of_ads(scenes.stored_lead())
+  })
+}
+
+test "a view never finds an objective by a later name, but one that's saved again does" {
+  with_server(() => {
+    ann = new_lead("ann")
+    filter = `objective.name in ("Launch", "Ads")`
+    lanch = new_objective(ann, "Lanch")
+    _ = spend(ann, 100, [lanch])
+    path = events_path(new_view(ann, "First", filter))
+    adz = new_objective(ann, "Adz")
+    _ = spend(ann, 30, [adz])
+    _ = (scenes.rename(ann, lanch, "Launch"), scenes.rename(ann, adz, "Ads"))
+    expect numbers_at(ann, path) == [] and numbers_at(ann, "{path}?include_new=true") == []
+    expect summary(ann.get(events_path(new_view(ann, "Again", filter)))) == ([2, 1], 130)
   })
 }
 
