@@ -620,7 +620,8 @@ fn Team.rename_at_random(edit self, edit rng: random.Rng) {
   @spent = @spent.map(event => event.with_names(@goals))
 }
 
-// `known` is the team's objectives when the view was saved, and `matched` its events' numbers.
+// `known` has each objective's name from when the view was saved, or its first if it came later.
+// `matched` is the view's events' numbers.
 data SavedView {
   path: Text,
   condition: Condition,
@@ -653,6 +654,13 @@ fn Team.save_at_random(self, name: Str, edit rng: random.Rng) -> SavedView {
   }
 }
 
+// Returns its events' numbers, without `include_new` and then with it.
+fn SavedView.matches(self, lead: TestClient) -> List<List<Int>> {
+  [false, true].map(
+    wanted => scenes.numbers_at(lead, "{@path}/events?include_new={wanted}").sorted()
+  )
+}
+
 fn Team.check_view(self, view: SavedView) {
   by: List<Text> = ["objective"]
   cases: List<(Text, List<Spent>)> = [
@@ -681,14 +689,20 @@ test "renames move no money, and each view keeps its events under their new name
     for round in 0..15 {
       if round % 5 == 4 {
         name = "Launch {round}"
-        ann.goals.push(Goal { id: new_objective(ann.lead, name), name })
+        added = Goal { id: new_objective(ann.lead, name), name }
+        for edit view in saved { view.known.push(added) }
+        ann.goals.push(added)
       }
 
       ann.spend_at_random(edit rng)
       ann.budget_at_random(edit planned, edit rng)
       saved.push(ann.save_at_random("View {round}", edit rng))
+
+      // This doesn't ask the model, so it holds whichever names a view is meant to use.
+      before = saved.map(view => view.matches(ann.lead))
       for _ in 0..3 { ann.rename_at_random(edit rng) }
       bo.rename_at_random(edit rng)
+      expect saved.map(view => view.matches(ann.lead)) == before
 
       path = "/budgets?from={months[0]}&to={months[months.size - 1]}"
       expect report_at<Balance>(ann.lead, path, "spent_cents", 4)
