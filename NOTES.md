@@ -1,13 +1,13 @@
 # Notes
 
 ## Open questions about the spec
-- Should a saved view's filter use an objective's new name? The ticket for renaming says that searches do, but a view of `objective.name = "Lanch"` would then lose its events, which SPEC.md and rule 4 forbid. So a view's filter goes on using the names from when it was saved, with `include_new` too.
+None.
 
 ## Rules that must always hold
 1. Nobody sees or changes another team's events or objectives, however they filter or sort. Nobody sees another team's totals, or sees or changes its budgets.
 2. The total under a page is the sum of the amounts on that page, to the cent.
 3. An event's shares add up to its amount, and any leftover cents all go to the objective listed first.
-4. A saved view matches the same events as when it was saved, even if its filter would now be refused, or an objective has been renamed.
+4. A saved view matches the same events as when it was saved, even if its filter would now be refused. A rename never changes which events it matches, with or without `include_new`.
 5. A view's spreadsheet has all of that view's spending, and counts none of it twice.
 6. A request that's retried under the same idempotency key doesn't record the spending twice.
 7. Once the admin has replaced a token or removed a member, nothing more is saved with that token.
@@ -24,7 +24,7 @@
 
 ## Other rules
 - A view is frozen, and only looks at later events if it's read with `include_new`.
-- A view's filter knows each objective by the name that it had when the view was saved, and one that was added later by its current name. So with `include_new`, a view of "Lanch" gains the renamed objective's later events, and those of a new objective that's named Lanch. A view shows and sorts by the current names, and its `filter` reads back as it was written.
+- With `include_new`, a view of "Lanch" gains the renamed objective's later events, and those of a new objective that's added as Lanch. A view shows and sorts by the current names, and its `filter` reads back as it was written.
 - A download has the names from the moment of its search, even if an objective is renamed while it's sent. Each page has the names of its own moment. A `next` that a rename has ended stays ended, even if the name is changed back.
 - An event isn't split across teams. Each team records its own part of a shared cost.
 - A page shows and totals whole events, with all their shares, even under a filter on one objective. Totals choose whole events too, and count each share under its own objective.

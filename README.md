@@ -109,7 +109,9 @@ An error is `{"error": "why"}`, sometimes with a `code` or a `field`. A query pa
 
 An amount is split in proportion to the weights. To give exact shares, use their cents as the weights.
 
-**Renaming an objective** returns its `id` and its new `name`. It keeps its shares and budgets, everything shows the new name from then on, and the old one is free at once. A name that another of the team's objectives has gets 409, with the code `name_taken`. A saved view keeps its events, because its filter goes on using the names from when it was saved. So after "Lanch" becomes "Launch", a view of `objective.name = "Lanch"` still has that objective's spending, and shows it as Launch.
+**Renaming an objective** returns its `id` and its new `name`. It keeps its shares and budgets, everything shows the new name from then on, and the old one is free at once. A name that another of the team's objectives has gets 409, with the code `name_taken`. A saved view keeps its events, because its filter goes on using the names from when it was saved. So after "Lanch" becomes "Launch", a view of `objective.name = "Lanch"` still has that objective's spending, and shows it as Launch. A view knows an objective that's added after it by that objective's first name.
+
+**A view never finds an objective by a later name,** even a corrected one, and even with `include_new`. If you save a view of `objective.name = "Launch"` while the objective is still "Lanch", correcting the name won't bring its spending into the view. Save the view again.
 
 **Filters** can use `amount_cents`, `category`, `date`, `number`, `id`, `objective.name` and `objective.id`. They have `=`, `!=`, `<`, `<=`, `>`, `>=`, `in (…)`, `contains`, `starts_with` and `like`, joined by `and`, `or`, `not` and parentheses. Text and ids go in quotes, and dates don't. A test on `objective` passes if any of the event's objectives does, so to leave one out, write `not objective.name = "Launch"`. To ask several things of the same objective, write `objective.any(…)`, where `^` reaches the event, as in `objective.any(name = "Launch" and ^amount_cents > 5000)`.
 
@@ -164,7 +166,7 @@ That a saved view keeps its events **isn't proved**, apart from one step: the nu
 - Searches, saved views and spreadsheets agree with a plain model, down to each share of an unequal split. That covers each comparison of each field, each pair of sort keys, random mixes of them while more events are recorded, and views of several batches.
 - Totals agree with a plain model in each of the 15 groupings, by each route and across pages, and a view's totals add up to its spreadsheet. They accept and refuse the same filters as a search.
 - Budgets agree with a plain model for each `from` and `to` among five months, after random changes, and each objective's `spent_cents` is its own total. Members can set a budget at once, and a retry under the same key doesn't undo a later change.
-- After random renames, each objective has the same spending and budgets, and each view has the same events, under the new names, by each route. A view that was saved before the upgrade keeps its events too. A download has one name for an objective that's renamed while it's sent.
+- After random renames, each objective has the same spending and budgets, and each view has the same events, under the new names, by each route and with or without `include_new`. That goes for objectives that were added after the view, and for views that were saved before an upgrade. A download has one name for an objective that's renamed while it's sent.
 - Of several requests that want a name at once, just one gets it. Trying a rename tells another team nothing, and a retry under the same key doesn't undo a later rename. On the built server, a team with 5,000 objectives makes 500 renames, and its views stay quick.
 - A page or a download is refused just if one of its own figures is too large, to the cent, even if that's on a download's last line. The built server downloads 100,000 lines with the longest names, and compares budgets for 5,000 objectives over every month.
 - A filter that nests tests on objectives is refused, in each spelling and position, and one with them side by side isn't. A view that was saved with one still gives its events and its spreadsheet.

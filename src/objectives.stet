@@ -21,15 +21,15 @@ data NewObjective is Json { name: Name }
 pub data Objective is Json, Row { id: Id<Objectives>, name: Text }
 
 // The team's objectives, each with the name that it had after the team's naming of this number
-// (see src/database.stet). One that hadn't been added yet has its current name.
+// (see src/database.stet). One that hadn't been added yet has its first name.
 //
 // The condition is a `case` so that Postgres doesn't judge it by the statistics of other teams'
 // numbers.
 pub fn as_named_after(member: Member, naming: Int) -> sql.Rows<Objective> {
   """
     select objective_id as id, name from {access.objective_names(member)}
-    where case when until is null then since <= {naming} or {naming} < added
-      else since <= {naming} and {naming} < until end
+    where case when {naming} < added then since = added
+      else since <= {naming} and (until is null or {naming} < until) end
     """
 }
 

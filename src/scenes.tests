@@ -43,7 +43,10 @@ pub fn new_lead(name: Str) -> TestClient { new_member(new_team("{name}'s team"),
 // Returns the only member of the only team, for a scene that begins with those already stored.
 pub fn stored_lead() -> TestClient {
   members = admin().get("/teams/{admin().get("/teams").text_at("items.0.id")}/members")
-  with_token("ann", admin().post("/members/{members.text_at("items.0.id")}/token", "").text_at("token"))
+  with_token(
+    "ann",
+    admin().post("/members/{members.text_at("items.0.id")}/token", "").text_at("token"),
+  )
 }
 
 pub fn new_objective(lead: TestClient, name: Str) -> Text {

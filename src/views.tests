@@ -348,18 +348,22 @@ test "a view shows, sorts and totals by the current names" {
   })
 }
 
-test "with new events, a view follows a renamed objective, and knows a later one by its current name" {
+test "with new events, a view follows a renamed objective, and knows a later one by its first name" {
   with_server(() => {
     ann = new_lead("ann")
     lanch = new_objective(ann, "Lanch")
     _ = spend(ann, 100, [lanch])
     path = events_path(new_view(ann, "Lanch", "objective.name = 'Lanch'", "number"))
     rename_by_sql("Lanch", "Launch")
-    for goal in [lanch, new_objective(ann, "Lunch")] { _ = spend(ann, 100, [goal]) }
-    expect numbers_at(ann, "{path}?include_new=true") == [1, 2]
+    for goal in [lanch, new_objective(ann, "Lunch"), new_objective(ann, "Lanch")] {
+      _ = spend(ann, 100, [goal])
+    }
 
+    expect numbers_at(ann, "{path}?include_new=true") == [1, 2, 4]
+
+    rename_by_sql("Lanch", "Party")
     rename_by_sql("Lunch", "Lanch")
-    expect numbers_at(ann, "{path}?include_new=true") == [1, 2, 3]
+    expect numbers_at(ann, "{path}?include_new=true") == [1, 2, 4]
     expect numbers_at(ann, path) == [1]
   })
 }
