@@ -2,6 +2,8 @@ import keys
 import tasks
 import server/scenarios { Reply, TestClient }
 import server/test_db
+import ./database
+import ./main
 import ./scenes {
   admin, budget, items_in, new_view, rename, rows_in, search_path, spend, summary, totals_in, named,
   new_lead, new_member, new_objective, new_team, with_server,
@@ -210,5 +212,63 @@ test "a view that's saved while others rename goes on matching what it first did
       _ = rename(cy, lanch, name)
       for (path, first) in seen { expect summary(ann.get(path)) == first }
     }
+  })
+}
+
+// ## Names that look alike
+
+test "a name can't be invisible or look just like another, and is kept as it was sent" {
+  with_server(() => {
+    (ann, bo) = (new_lead("ann"), new_lead("bo"))
+    (ads, cafe) = (new_objective(ann, "Ads"), new_objective(ann, "Caf\u{e9}"))
+    for name in ["\u{200b}", "\u{feff}", "\u{200b} \u{200b}"] {
+      refusal = ann.post("/objectives", named(name))
+      expect refusal.status() == 400 and refusal.text_at("field") == "name"
+    }
+
+    for name in ["Ads\u{200b}", "Ads \u{200b}", "Cafe\u{301}"] {
+      expect is_taken(ann.post("/objectives", named(name)))
+    }
+
+    expect is_taken(rename(ann, ads, "Cafe\u{301}"))
+    for name in ["ads", "Cafe"] { expect ann.post("/objectives", named(name)).status() == 201 }
+    expect rename(ann, cafe, "Cafe\u{301}").status() == 200
+    expect names_of(ann) == ["Ads", "Cafe", "Cafe\u{301}", "ads"]
+    expect bo.post("/objectives", named("Caf\u{e9}")).status() == 201
+
+    _ = spend(ann, 100, [cafe])
+    expect summary(ann.get(search_path("objective.name = 'Cafe\u{301}'"))) == ([1], 100)
+    expect summary(ann.get(search_path("objective.name = 'Caf\u{e9}'"))) == ([], 0)
+  })
+}
+
+test "objectives that were invisible or alike before the upgrade go on working" {
+  old_rows: List<Sql> = [
+    "insert into team (name) values ('Growth')",
+    "insert into member (team_id, name) select id, 'Ann' from team",
+    """
+      with spent (number, name, cents) as (values (1, 'Caf\u{e9}', 100), (2, 'Cafe\u{301}', 20), (3, '\u{200b}', 3)),
+      goals as (insert into objective (team_id, name) select id, spent.name from team, spent returning *),
+      added as (
+        insert into event (team_id, number, date, category, amount_cents)
+        select id, number, '2027-01-05', 'ads', cents from team, spent returning *)
+      insert into share
+      select added.team_id, added.id, 0, goals.id, cents from added join spent using (number) join goals using (name)
+      """,
+  ]
+
+  test_db.run(main.main, database.Migrations.steps[..29], inserts: old_rows, () => {
+    ann = scenes.stored_lead()
+    totals = ann.get("/totals")
+    expect items_in(totals) == ["Cafe\u{301} 20 1", "Caf\u{e9} 100 1", "\u{200b} 3 1"]
+    expect totals_in(totals) == (123, 123)
+
+    ids = [0, 1, 2].map(at => totals.text_at("items.{at}.objective.id"))
+    for at, name in names_of(ann) {
+      expect spend(ann, 1, [ids[at]]).status() == 201 and rename(ann, ids[at], name).status() == 200
+    }
+
+    expect rename(ann, ids[0], "Bar").status() == 200
+    expect is_taken(rename(ann, ids[0], "Cafe\u{301}"))
   })
 }
