@@ -1,4 +1,5 @@
 import keys
+import random
 import tasks
 import server/scenarios { Reply, TestClient }
 import server/test_db
@@ -270,5 +271,84 @@ test "objectives that were invisible or alike before the upgrade go on working" 
 
     expect rename(ann, ids[0], "Bar").status() == 200
     expect is_taken(rename(ann, ids[0], "Cafe\u{301}"))
+  })
+}
+
+// Each row has the ways to spell one name, and no two rows are alike. The first is invisible.
+const spellings: List<List<Text>> = [
+  ["\u{2060}", "\u{3164}"],
+  ["Ads", "A\u{ad}ds"],
+  ["ads"],
+  ["\u{410}ds"],   // with a Cyrillic A
+  ["\u{ff21}ds"],  // with a wide A, which only NFKC would change
+  ["A ds", "A \u{200b}ds"],
+  ["A  ds", "A \u{200b} ds"],
+  ["Kit", "\u{212a}it"],
+  ["Caf\u{e9}", "Cafe\u{301}", "Cafe\u{34f}\u{301}"],
+  ["Vi\u{1ec7}t", "Vie\u{323}\u{302}t", "Vie\u{302}\u{200d}\u{323}t", "Vi\u{ea}\u{323}t"],
+  ["\u{d55c}", "\u{1112}\u{1161}\u{11ab}"],
+  ["\u{2764}", "\u{2764}\u{fe0f}"],
+]
+
+// What can go before and after a name without being seen.
+const unseen_ends: List<(Text, Text)> = [
+  ("\u{feff}", ""),
+  ("", "\u{e0041}"),
+  ("\u{200b} ", ""),
+  ("", "\u{a0}\u{200e} \u{200c}"),
+]
+
+fn spell_at_random(edit rng: random.Rng, ways: [Text]) -> Text {
+  name = ways[rng.below(ways.size)]
+  if rng.below(2) == 0 { return name }
+  (before, after) = unseen_ends[rng.below(unseen_ends.size)]
+  "{before}{name}{after}"
+}
+
+// `row` is its name's place in `spellings`.
+data Spelled { id: Text, name: Text, row: Int }
+
+test "however a name is spelled, it's refused just if it's invisible or like another objective's" {
+  var rng = random.new(each(1..=4))
+  with_server(() => {
+    ann = new_lead("ann")
+    var goals: List<Spelled> = [Spelled { id: new_objective(ann, "Ads"), name: "Ads", row: 1 }]
+    for _ in 0..100 {
+      row = rng.below(spellings.size)
+      name = spell_at_random(edit rng, spellings[row])
+      renamed: Text? = if rng.below(8) == 0 { none } else { goals[rng.below(goals.size)].id }
+      reply = if renamed is some(id) {
+        rename(ann, id, name)
+      } else {
+        ann.post("/objectives", named(name))
+      }
+
+      others = goals.filter(goal => renamed != goal.id)
+      if row == 0 {
+        expect reply.status() == 400
+      } else if others.any(goal => goal.row == row) {
+        expect is_taken(reply)
+      } else {
+        expect reply.status() == if renamed is none { 201 } else { 200 }
+        goals = others + [Spelled { id: reply.text_at("id"), name, row }]
+      }
+
+      expect names_of(ann) == goals.map(goal => copy goal.name).sorted()
+    }
+  })
+}
+
+test "of the requests that want alike names at once, just one gets its name" {
+  adders = each(0, 2)
+  with_server(() => {
+    Slip { ann, cy, lanch, hiring, merger, .. } = spend_on_lanch()
+    replies = tasks.map_index(3 + adders, at => {
+      (lead, name) = (if at % 2 == 0 { ann } else { cy }, "Deal{"\u{200b}".repeat(at)}")
+      if at < adders { return lead.post("/objectives", named(name)) }
+      rename(lead, [lanch, hiring, merger][at - adders], name)
+    })
+
+    expect replies.count(is_taken) == replies.size - 1
+    expect names_of(ann).count(name => name.starts_with("Deal")) == 1
   })
 }
