@@ -21,6 +21,7 @@ None.
 15. No two of a team's objectives ever have the same name, even if requests arrive at once.
 16. Nobody renames another team's objective, or learns its name by trying a rename.
 17. No rename makes a reader's pages skip or repeat anything without telling them.
+18. No request makes two of a team's objectives newly alike, as README.md judges their names.
 
 ## Other rules
 - A view is frozen, and only looks at later events if it's read with `include_new`.
@@ -38,7 +39,7 @@ None.
 - A date may be in the future. Its year is from 1 to 9999.
 - Each team's events are numbered from 1, in the order that they were recorded.
 - A name or a category has 1 to 100 characters, with no space at either end. A category is any such text, and "Travel" isn't "travel", except to `contains`, `starts_with` and `like`, which ignore the case of ASCII letters.
-- Names that only look alike are different names, as "Café" is when its é is typed as one character or as two.
+- Categories, and the names of teams and views, are different even if they look alike, as "Café" is when its é is typed as one character or as two. A filter tells an objective's spellings apart too.
 - A name that's taken gets 409. A team's is unique among teams, an objective's in its team, and a view's among its member's views.
 - Another team's event or objective, or another member's view, gets 404. Another team's objective in a new event gets the same 400 as one that doesn't exist.
 - How long a search takes needn't be hidden from other teams.

@@ -109,7 +109,11 @@ An error is `{"error": "why"}`, sometimes with a `code` or a `field`. A query pa
 
 An amount is split in proportion to the weights. To give exact shares, use their cents as the weights.
 
-**Renaming an objective** returns its `id` and its new `name`. It keeps its shares and budgets, everything shows the new name from then on, and the old one is free at once. A name that another of the team's objectives has gets 409, with the code `name_taken`. A saved view keeps its events, because its filter goes on using the names from when it was saved. So after "Lanch" becomes "Launch", a view of `objective.name = "Lanch"` still has that objective's spending, and shows it as Launch. A view knows an objective that's added after it by that objective's first name.
+**An objective's name** can't be invisible, or like another of the team's. When one is added or renamed, its name is judged with Unicode's default-ignorable characters left out, such as U+200B, in normal form NFC, and with no space at either end. If nothing's left, it gets 400. If it then equals another objective's, judged likewise, it gets 409, with the code `name_taken`. Case matters, and a name is stored, shown and filtered as it was sent. Objectives from before this rule keep working, and a rename to exactly the present name always gets 200.
+
+Other look-alikes get through, such as a Cyrillic "А" for a Latin "A", or a no-break space between two words.
+
+**Renaming an objective** returns its `id` and its new `name`. It keeps its shares and budgets, everything shows the new name from then on, and the old one is free at once. A saved view keeps its events, because its filter goes on using the names from when it was saved. So after "Lanch" becomes "Launch", a view of `objective.name = "Lanch"` still has that objective's spending, and shows it as Launch. A view knows an objective that's added after it by that objective's first name.
 
 **A view never finds an objective by a later name,** even a corrected one, and even with `include_new`. If you save a view of `objective.name = "Launch"` while the objective is still "Lanch", correcting the name won't bring its spending into the view. Save the view again.
 
@@ -167,7 +171,8 @@ That a saved view keeps its events **isn't proved**, apart from one step: the nu
 - Totals agree with a plain model in each of the 15 groupings, by each route and across pages, and a view's totals add up to its spreadsheet. They accept and refuse the same filters as a search.
 - Budgets agree with a plain model for each `from` and `to` among five months, after random changes, and each objective's `spent_cents` is its own total. Members can set a budget at once, and a retry under the same key doesn't undo a later change.
 - After random renames, each objective has the same spending and budgets, and each view has the same events, under the new names, by each route and with or without `include_new`. That goes for objectives that were added after the view, and for views that were saved before an upgrade. A download has one name for an objective that's renamed while it's sent.
-- Of several requests that want a name at once, just one gets it. Trying a rename tells another team nothing, and a retry under the same key doesn't undo a later rename. On the built server, a team with 5,000 objectives makes 500 renames, and its views stay quick.
+- Under random spellings, an objective's name is refused just if it's invisible or like another's. The database doesn't check that, so plain SQL can still store such a name.
+- Of several requests that want the same name or alike ones at once, just one gets it. Trying a rename tells another team nothing, and a retry under the same key doesn't undo a later rename. On the built server, a team with 5,000 objectives makes 500 renames, and its views stay quick.
 - A page or a download is refused just if one of its own figures is too large, to the cent, even if that's on a download's last line. The built server downloads 100,000 lines with the longest names, and compares budgets for 5,000 objectives over every month.
 - A filter that nests tests on objectives is refused, in each spelling and position, and one with them side by side isn't. A view that was saved with one still gives its events and its spreadsheet.
 - A download of 10,000 events has each once, and one that fails partway doesn't look whole.

@@ -7,7 +7,7 @@ import server/http { Created }
 import server/row
 import server/row_ids { Id }
 import ./access { Bearer, Member, Objectives }
-import ./name { Name }
+import ./name { Name, appearance }
 import ./paging { Paging, find_place }
 import ./routes
 
@@ -34,13 +34,10 @@ pub fn as_named_after(member: Member, naming: Int) -> sql.Rows<Objective> {
 }
 
 fn add_objective(member: Member, edit tx: Tx, new: NewObjective) -> Created<Objective> {
-  Created(
-    tx.execute_one<Objective>("""
-      insert into {access.objectives(member)} (name) values ({new.name})
-      on conflict (team_id, name) do nothing returning *
-      """)
-      else fail name_taken()
-  )
+  check_name(edit tx, member, new.name, renamed: none)
+  Created(row.required(tx.execute_one<Objective>("""
+    insert into {access.objectives(member)} (name) values ({new.name}) returning *
+    """)))
 }
 
 fn rename_objective(
@@ -52,17 +49,33 @@ fn rename_objective(
   objective = find_objective(edit tx, member, id)
   if objective.name == new.name { return objective }
 
-  // The team is locked, so a name that's free now stays free until the commit.
-  holder = tx.one<Objective>("select * from {access.objectives(member)} where name = {new.name}")
-  if holder is not none { fail name_taken() }
-
+  check_name(edit tx, member, new.name, renamed: id)
   row.required(tx.execute_one<Objective>("""
     update {access.objectives(member)} set name = {new.name} where id = {id} returning *
     """))
 }
 
-fn name_taken() -> error.Error {
-  error.conflict("your team has an objective with that name", code: "name_taken")
+// Refuses a name that's invisible, or that looks like that of any objective but the `renamed` one.
+// The team is locked, so a name that's free now stays free until the commit.
+fn check_name(edit tx: Tx, member: Member, name: Str, renamed: Id<Objectives>?) {
+  wanted = appearance(name)
+  if wanted.is_empty() {
+    fail error.with_field(error.bad_request("can't be invisible"), "name")
+  }
+
+  // Only a name that isn't all ASCII can differ from its appearance. Those are read a page at a
+  // time, since a team may have more than one request could hold.
+  candidates =
+    access.objectives(member).where("name = {wanted} or octet_length(name) > length(name)")
+  var request = db.PageRequest { limit: 1000 }
+  loop {
+    page = tx.page<Objective>(candidates, "name", request)
+    if page.items.any(other => renamed != other.id and appearance(other.name) == wanted) {
+      fail error.conflict("your team has an objective with that name", code: "name_taken")
+    }
+
+    request.after = page.next else return
+  }
 }
 
 // Another team's objective gets 404, as if it didn't exist.

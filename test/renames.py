@@ -52,6 +52,17 @@ def check(events):
         assert send(team.token, f"{view}/totals?by=category,month") == totals[view]
 
 
+def check_many_long_names():
+    """Each of these has to be read, to see whether it looks like a new name."""
+    team = Team()
+    psql(f"""
+        insert into objective (team_id, name)
+        select '{team.id}', repeat('e\u0301', 47) || n from generate_series(1, 5000) n""")
+    for name, status in [("\u00e9" * 47 + "5000", 409), (longest_name(0), 200)]:
+        assert within(1, "a rename", lambda: status_of_rename(team, team.goals[0], name)) == status
+
+
 with running():
     for events in [7000, 10_000]:  # Only the second is enough for the team to be analyzed.
         check(events)
+    check_many_long_names()
