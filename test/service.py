@@ -64,6 +64,14 @@ def search_path(filter, sort="", **more):
     return "/events?" + urllib.parse.urlencode({"filter": filter, "sort": sort, **more})
 
 
+def totals_path(filter, route="/totals", **more):
+    return f"{route}?" + urllib.parse.urlencode({"filter": filter, **more})
+
+
+def among_goals(count):
+    return "objective.name in (" + ", ".join(f'"Goal {n}"' for n in range(count)) + ")"
+
+
 class Team:
     """A team with one member, and the objectives Goal 0 to Goal 19."""
 
@@ -119,6 +127,15 @@ def add_small_teams(count):
           select id, n, '2026-01-01', 'travel', 100 from teams, generate_series(1, 20) n returning *)
         insert into share
         select team_id, events.id, 0, objectives.id, 100 from events join objectives using (team_id)""")
+
+
+def add_teams_with_objectives(count):
+    """Each has 20 objectives and no events, and no name is used twice."""
+    psql(f"""
+        with teams as (
+          insert into team (name) select gen_random_uuid() from generate_series(1, {count}) returning *)
+        insert into objective (team_id, name)
+        select id, 'Aim ' || name || ' ' || n from teams, generate_series(1, 20) n""")
 
 
 def timed(request):
