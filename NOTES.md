@@ -31,6 +31,7 @@ None.
 - A page shows and totals whole events, with all their shares, even under a filter on one objective. Totals choose whole events too, and count each share under its own objective.
 - A budget belongs to the team, and any member can replace or remove it. It never stops an event being recorded. A budget of 0 is a budget.
 - Only the figures in a reply can get it refused as too large. So a page isn't refused for a line on another page, and a download isn't refused for a total that it doesn't have.
+- A team with 400,000 events and 20 objectives gets its totals within 3 seconds under any one test on objectives, by any route, alone or beside other teams.
 - Each page of totals or budgets is as of its own moment, so `all_pages_cents` can change between pages. Its `next` only works with the same `by`.
 - The keys in `by` are exact, with no spaces around them. A blank `from` or `to` isn't a month, and gets 400.
 - There's one kind of member, so finance staff and team leads have the same rights. Someone who works for two teams has two accounts.

@@ -20,7 +20,7 @@ A team's searches and totals are quick as soon as its events are recorded, with 
 - The one event that sets off an analysis waits for it, as do its team's other writes. That's about 0.2 seconds in a database of 100,000 events. If it outlasts the request, that gets 503, and a retry is saved without it.
 - If the analysis is cut off like that, or a long vacuum holds it up, it's tried again at the team's next thousandth event. Until one succeeds, a search by objective reads all of the team's events, which takes about 10 ms for each 10,000.
 - From 8,000 events on, Postgres can still misjudge a search, for old and new teams alike. Leaving out 25 objectives one by one takes about 3 seconds over 10,000 events, so write `not objective.name in (…)`. Its sample can also miss a team that has under a ten-thousandth of all events, whose searches by objective may then run out of time.
-- Each page of totals adds up all of the matching events again, which takes about 0.3 seconds for 200,000. A filter on objectives can make that 2 or 3 seconds. With many tests on objectives joined by `or`, it can run out of time, as 8 did over 40,000 events in some databases, so write `objective.name in (…)`.
+- Each page of totals adds up all of the matching events again, which takes about 0.3 seconds for 400,000 events and 20 objectives. Under one test on objectives it's usually about half a second, and at most 2, also for a view or a spreadsheet, and beside other teams. Each further test adds to that, and 12 joined by `or` take 2 to 4 seconds, so `objective.name in (…)` is quicker. A page of those events can take 1 or 2 seconds, if it's filtered or sorted by objectives.
 - If the average team has only a handful of events, a large team's downloads are slower, at about 2 seconds for 10,000 events in place of 0.1.
 
 The admin adds a team and a member, and issues the member's token:
@@ -182,6 +182,7 @@ That a saved view keeps its events **isn't proved**, apart from one step: the nu
 - While one team runs 16 very slow searches, totals or downloads, another can search, save a view and download it. Several teams that do that together can still hold up the rest. A team's 150 ordinary requests at once are all answered.
 - Each route that the server has, apart from `/healthz`, refuses unknown parameters and other routes', and saves nothing. It reads each of its own.
 - A new team's searches, views and downloads are quick, with no `analyze` by hand and autovacuum off. That covers ten kinds of search, and teams of 5 to 20,000 events, alone or beside large or small teams. Recording or reading one event takes it about as long as an older team. An older team's searches stay as quick when new ones join. A new team's totals and budgets are tried in the same way, with four kinds of filter.
+- A team of 60,000 events gets its totals quickly under 15 kinds of filter, by each route, alone or beside other teams. slow/large_totals.py, which has to be run by hand, checks that they take under 3 seconds at 400,000. It also checks that four teams' totals don't keep a fifth waiting.
 - The tables are analyzed at a team's 8,000th event, when its events double, and on an upgrade if it was already that large. A team gets the same replies afterwards, and can go on recording if the analysis is held up or cut off.
 - On a team of 30,000 events, in a database with its default settings, searches, views and downloads are about as quick as with the JIT turned off by hand. The server also starts and answers through a stand-in for a pooler, but hasn't been tried with a real one.
 - Thousands of generated requests get no 500.

@@ -65,9 +65,9 @@ claim never uses http.Router.adds except [
 // Only a view that's already saved can run a filter that would now be refused.
 claim never uses search.Search.saved_query except [search.Search.query, views.View.query]
 
-// These call `plans.choose` first. A search that's run without that can take minutes.
+// These choose their plans first. A search that's run without that can take minutes.
 claim never uses db_query.Query.page_in except [search.read_page, totals.read_page, views.save_view]
-claim never uses db_query.Query.rows except [totals.read_page, totals.all_sums]
+claim never uses db_query.Query.rows except [totals.find_spending]
 claim never uses db_query.Query.select except [spreadsheet.download_view, totals.all_sums]
 
 fn add_routes(edit router: http.Router<Bearer>) {

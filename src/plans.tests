@@ -1,6 +1,8 @@
 import keys
 import server/scenarios
-import ./scenes { new_lead, new_objective, new_view, search_path, send_sql, spend, with_server }
+import ./scenes {
+  Review, new_lead, new_objective, new_view, search_path, send_sql, spend, with_server,
+}
 
 with scenarios
 with Keys, keys.KeyChecks = scenes.test_keys()
@@ -35,5 +37,33 @@ test "a team gets the same replies once it's been analyzed, and none of another 
 
     send_sql("select analyze_for(array_agg(id)) from team")
     expect paths.map(path => ann.get(path).body) == steady
+  })
+}
+
+test "an analyzed team gets the same totals, whether few of its events match or many" {
+  with_server(() => {
+    Review { ann, merger, .. } = scenes.spend_for_review()
+    scenes.spend_many(merger, 145, 7)  // Of 150 events, three are a few.
+
+    var paths = List<Text>()
+    for last in 0..=6 {
+      filter = "number <= {last} and objective.name != 'Nothing'"
+      view = "/views/{new_view(ann, "Up to {last}", filter).text_at("id")}"
+      for by in ["objective", "month,category"] {
+        chosen = "filter={filter.percent_encode()}&by={by}"
+        paths.append([
+          "/totals?{chosen}&limit=1",
+          "/totals.csv?{chosen}",
+          "{view}/totals?by={by}",
+          "{view}/totals.csv?by={by}",
+        ])
+      }
+    }
+
+    steady = paths.map(path => ann.get(path))
+    expect steady.all(reply => reply.status() == 200)
+
+    send_sql("select analyze_for(array_agg(id)) from team")
+    expect paths.map(path => ann.get(path).body) == steady.map(reply => copy reply.body)
   })
 }

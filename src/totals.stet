@@ -9,7 +9,7 @@ import server/db_query { column }
 import server/http
 import server/row
 import server/row_ids { Id }
-import ./access { Bearer, Member, Objectives, Views }
+import ./access { Bearer, Member, Objectives, Shares, Views }
 import ./events { EventRow }
 import ./money { Figure }
 import ./objectives { Objective }
@@ -53,6 +53,20 @@ pub fn Grouping.keys(self) -> List<Key> {
 
 // ## Adding up
 
+// The events that match a filter, and rows that include all of their shares.
+data Spending { events: sql.Rows<EventRow>, shares: sql.Rows<Shares> }
+
+// This also chooses the plans for adding them up.
+fn find_spending(edit tx: Tx, member: Member, query: search.Query) -> Spending {
+  (matching, shares) = (query.events.rows<EventRow>(), access.shares(member).read_only())
+  ids = plans.choose_for_sums(edit tx, member, matching)
+    else return Spending { events: matching, shares }
+  Spending {
+    events: "select * from {access.events(member)} where id = any({ids})",
+    shares: shares.where("event_id = any({ids})"),
+  }
+}
+
 // Some of an event's cents. A line has at most one part of each event, so it can count its parts.
 data Part is Row {
   objective_id: Id<Objectives>?,
@@ -64,18 +78,18 @@ data Part is Row {
 
 // An event's shares add up to its amount, so they're only read to tell its objectives apart.
 // The cast is for `stet test`, which takes the id of a filter's rows to be text.
-fn parts_of(member: Member, matching: sql.Rows<EventRow>, by: [Key]) -> sql.Rows<Part> {
+fn parts_of(member: Member, spending: Spending, by: [Key]) -> sql.Rows<Part> {
   if by.has(:objective) {
     """
       select share.objective_id, objective.name as objective, event.category, event.date, share.cents
-      from {matching} event
-      join {access.shares(member)} on share.event_id = event.id::uuid
+      from {spending.events} event
+      join {spending.shares} on share.event_id = event.id::uuid
       join {access.objectives(member)} on objective.id = share.objective_id
       """
   } else {
     """
       select null::uuid as objective_id, null::text as objective, category, date, amount_cents as cents
-      from {matching} event
+      from {spending.events} event
       """
   }
 }
@@ -91,14 +105,17 @@ pub data Sum is Row {
   events: Int,
 }
 
+// A page's line also has the total of all the pages, so that the filter needn't be run again.
+data PagedSum is Row { sum: Sum, all_pages: i128 }
+
 // The lines are a query of their own, so that they're sorted and paged just as events are.
-fn sums_of(member: Member, matching: sql.Rows<EventRow>, by: [Key]) -> db_query.Query {
-  sums: sql.Rows<Sum> = """
+fn sums_of(member: Member, spending: Spending, by: [Key]) -> db_query.Query {
+  sums: sql.Rows<PagedSum> = """
     select objective_id, objective,
       case when {by.has(:category)} then category end as category,
       case when {by.has(:month)} then date_trunc('month', date::timestamp)::date end as month,
-      sum(cents) as cents, count(*) as events
-    from {parts_of(member, matching, by)} part group by 1, 2, 3, 4
+      sum(cents) as cents, count(*) as events, sum(sum(cents)) over () as all_pages
+    from {parts_of(member, spending, by)} part group by 1, 2, 3, 4
     """
 
   order = by.map(key => filters.Sort { path: [key.name] })
@@ -115,6 +132,7 @@ fn sums_of(member: Member, matching: sql.Rows<EventRow>, by: [Key]) -> db_query.
         column("month", :date),
         column("cents", :decimal),
         column("events", :int),
+        column("all_pages", :decimal),
       ],
       rule: filters.everything(),
       key: by.map(key => copy key.name),
@@ -124,8 +142,8 @@ fn sums_of(member: Member, matching: sql.Rows<EventRow>, by: [Key]) -> db_query.
 
 // Returns all of the lines, in order.
 pub fn all_sums(edit tx: Tx, member: Member, query: search.Query, by: [Key]) -> List<Sum> {
-  plans.choose(edit tx, member)
-  tx.all(sums_of(member, query.events.rows<EventRow>(), by).select<Sum>())
+  spending = find_spending(edit tx, member, query)
+  tx.all(sums_of(member, spending, by).select<Sum>())
 }
 
 pub data Total is Json {
@@ -173,21 +191,21 @@ fn read_page(
 ) -> TotalPage {
   // No line that the database returned is left out, repeated or changed by a cent.
   claim if succeeds {
-    any db_query.Query.page_in<Sum>(_, _, _, _) returned found {
+    any db_query.Query.page_in<PagedSum>(_, _, _, _) returned found {
       result.items.size == found.items.size
         and any find_place(_, _, _, _) returned place { result.next == place.next(found.next) }
-        and every at, total in result.items { has_figures_of(total, found.items[at]) }
+        and every at, total in result.items { has_figures_of(total, found.items[at].sum) }
     }
   }
 
   place = find_place(edit tx, member, paging, query.filters_by_name or by.has(:objective))
-  plans.choose(edit tx, member)
-  matching = query.events.rows<EventRow>()
-  page = sums_of(member, matching, by).page_in<Sum>(edit tx, place.request)
-  all_pages =
-    row.required(tx.one<i128>("select coalesce(sum(amount_cents), 0) from {matching} event"))
+  spending = find_spending(edit tx, member, query)
+  page = sums_of(member, spending, by).page_in<PagedSum>(edit tx, place.request)
+  all_pages = page.items.first()?.all_pages else row.required(
+    tx.one<i128>("select coalesce(sum(amount_cents), 0) from {spending.events} event")
+  )
 
-  items = page.items.map(sum => sum.total())
+  items = page.items.map(line => line.sum.total())
   TotalPage {
     total_cents: money.figure(items.sum(total => total.cents)),
     all_pages_cents: money.figure(all_pages),

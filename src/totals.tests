@@ -221,3 +221,12 @@ test "a page or a download is refused just if one of its own figures is too larg
     expect totals_in(ann.get("/totals?limit=1")) == (sign, largest - 3 * sign)
   })
 }
+
+test "a page that's past the last line still has the total of all the pages" {
+  with_server(() => {
+    ann = scenes.spend_for_review().ann
+    after = ann.get("/totals?limit=1").text_at("next")
+    page = ann.get("/totals?filter={"number = 5".percent_encode()}&after={after}")
+    expect items_in(page).is_empty() and totals_in(page) == (0, 2500)
+  })
+}
