@@ -8,7 +8,7 @@ Build it with `stet build`. It needs a database on Postgres 14 or later, and cre
     export ADMIN_TOKEN=$(openssl rand -hex 16)
     DATABASE_URL=postgres://localhost/ledger tmp/main &
 
-When you upgrade from a build that can't rename objectives, stop its last copy before anyone renames one. It would run saved views on the new names, so it won't start on an upgraded database.
+When you upgrade from a build that can't rename objectives, stop its last copy before anyone renames one. It would run saved views on the new names, so it won't start on an upgraded database. A `next` from a build that has no `names_changed` may get 400, so start that list again.
 
 It listens on 127.0.0.1:8080, unless you set HOST or PORT. HOSTS lists the domain names that it answers to.
 
@@ -153,7 +153,7 @@ A proof sees which statements are sent to Postgres, but not what they do there. 
 - In `/budgets`, a line's `left_cents` is its budget less its spending. It's there if the line has a budget, and otherwise isn't.
 - A line of totals or budgets is refused if one of its amounts is beyond 9,007,199,254,740,991 either side of zero, and otherwise isn't.
 
-That a saved view keeps its events **isn't proved**, apart from one step: the number of a team's latest event is only read during a write that has asked for the team's lock. That a new event or view is saved using that number, and that reading a view stops at it, rest on the database's rules and the tests below. So do all of the rules for renaming.
+That a saved view keeps its events **isn't proved**, apart from one step: the number of a team's latest event is only read during a write that has asked for the team's lock. That a new event or view is saved using that number, and that reading a view stops at it, rest on the database's rules and the tests below. So do all of the rules for renaming, for the pages that a rename ends, and for names that look alike.
 
 **Checked by the compiler**
 - A statement can only reach events, shares, objectives, their old names, budgets or views through the team that its caller was let into, and the admin's statements only reach teams and members. Code that tries another way doesn't compile. This trusts src/access.stet to sign callers in and say whose each table's rows are, and the library to add the team's condition. It isn't proved that no reply depends on another team's data.
@@ -171,6 +171,7 @@ That a saved view keeps its events **isn't proved**, apart from one step: the nu
 - Totals agree with a plain model in each of the 15 groupings, by each route and across pages, and a view's totals add up to its spreadsheet. They accept and refuse the same filters as a search.
 - Budgets agree with a plain model for each `from` and `to` among five months, after random changes, and each objective's `spent_cents` is its own total. Members can set a budget at once, and a retry under the same key doesn't undo a later change.
 - After random renames, each objective has the same spending and budgets, and each view has the same events, under the new names, by each route and with or without `include_new`. That goes for objectives that were added after the view, and for views that were saved before an upgrade. A download has one name for an objective that's renamed while it's sent.
+- With random renames between its pages, each list has every item once or gets `names_changed`, and only gets that if it depends on the current names.
 - Under random spellings, an objective's name is refused just if it's invisible or like another's. The database doesn't check that, so plain SQL can still store such a name.
 - Of several requests that want the same name or alike ones at once, just one gets it. Trying a rename tells another team nothing, and a retry under the same key doesn't undo a later rename. On the built server, a team with 5,000 objectives makes 500 renames, and its views stay quick.
 - A page or a download is refused just if one of its own figures is too large, to the cent, even if that's on a download's last line. The built server downloads 100,000 lines with the longest names, and compares budgets for 5,000 objectives over every month.
