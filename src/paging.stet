@@ -45,6 +45,13 @@ fn names_changed() -> error.Error {
 
 // Returns the reply's `next`, given the one that came with the database's page.
 pub fn Place.next(self, found: Text?) -> Text? {
+  // A list doesn't end early, and goes on from where the database stopped.
+  claim if found is some(cursor) {
+    result is some(next) and next.ends_with(cursor)
+  } else {
+    result is none
+  }
+
   found.map(cursor => Bookmark { last_rename: @last_rename, cursor }.text())
 }
 
