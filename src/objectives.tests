@@ -243,6 +243,22 @@ test "a name can't be invisible or look just like another, and is kept as it was
   })
 }
 
+test "a category, a view or a team may have a name that's invisible, or looks like another" {
+  with_server(() => {
+    ann = new_lead("ann")
+    launch = new_objective(ann, "Launch")
+    for (name, cents) in [("Caf\u{e9}", 100), ("Cafe\u{301}", 20), ("\u{200b}", 3)] {
+      expect spend(ann, cents, [launch], name).status() == 201
+      expect new_view(ann, name, "").status() == 201
+      expect admin().post("/teams", named(name)).status() == 201
+    }
+
+    expect items_in(ann.get("/totals?by=category"))
+      == ["Cafe\u{301} 20 1", "Caf\u{e9} 100 1", "\u{200b} 3 1"]
+    expect summary(ann.get(search_path("category = 'Cafe\u{301}'"))) == ([2], 20)
+  })
+}
+
 test "objectives that were invisible or alike before the upgrade go on working" {
   old_rows: List<Sql> = [
     "insert into team (name) values ('Growth')",

@@ -4,22 +4,14 @@ import random
 import tasks
 import server/scenarios { Reply, TestClient }
 import ./scenes {
-  items_in, new_lead, new_objective, new_view, rename, spend, summary, totals_in, with_server,
+  items_in, new_lead, new_objective, new_view, rename, spend, spend_on_three, summary, totals_in,
+  with_server,
 }
 
 with scenarios
 with Keys, keys.KeyChecks = scenes.test_keys()
 
 const all_three: Str = `objective.name in ("Hiring", "Lanch", "Merger")`
-
-// Records an event for each of Hiring, Lanch and Merger, and returns their ids.
-fn spend_on_three(lead: TestClient) -> List<Text> {
-  ids = ["Hiring", "Lanch", "Merger"].map(name => new_objective(lead, name))
-  _ = spend(lead, 5000, ids[0..1], "fees", "2027-01-05")
-  _ = spend(lead, 9001, ids[1..2], "ads", "2027-01-06")
-  _ = spend(lead, 900, ids[2..3], "travel", "2027-01-07")
-  ids
-}
 
 fn page_of(lead: TestClient, path: Str, after: Str = "", limit: Int = 2) -> Reply {
   lead.get("{path}{if path.contains("?") { "&" } else { "?" }}limit={limit}&after={after}")
@@ -89,6 +81,36 @@ test "only a real rename in the reader's own team ends their pages" {
     expect rename(ann, hiring, "Merger").status() == 409
     _ = new_objective(ann, "Zoo")
     expect items_in(page_of(ann, "/totals", first.text_at("next"))) == ["Merger 900 1"]
+  })
+}
+
+test "a `next` stays ended when the name is changed back, and a retried rename ends none" {
+  with_server(() => {
+    ann = new_lead("ann")
+    hiring = spend_on_three(ann)[0]
+    keyed = ann.with_header("idempotency-key", "k1")
+    ended = page_of(ann, "/totals").text_at("next")
+    renamed = rename(keyed, hiring, "Staff")
+    expect rename(ann, hiring, "Hiring").status() == 200
+    expect says_names_changed(page_of(ann, "/totals", ended))
+
+    next = page_of(ann, "/totals").text_at("next")
+    retry = rename(keyed, hiring, "Staff")
+    expect retry.body == renamed.body and retry.text_at("name") == "Staff"
+    expect items_in(page_of(ann, "/totals", next)) == ["Merger 900 1"]
+  })
+}
+
+test "a later page of totals counts the spending that was recorded since the first" {
+  with_server(() => {
+    ann = new_lead("ann")
+    ids = spend_on_three(ann)
+    first = page_of(ann, "/totals")
+    expect totals_in(first) == (14001, 14901)
+
+    _ = spend(ann, 101, [ids[0], ids[2]], date: "2027-01-08")
+    last = page_of(ann, "/totals", first.text_at("next"))
+    expect items_in(last) == ["Merger 950 2"] and totals_in(last) == (950, 15002)
   })
 }
 

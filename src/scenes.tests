@@ -91,6 +91,15 @@ pub fn spend_on_launch_and_hiring(lead: TestClient) -> Text {
   launch
 }
 
+// Records an event for each of Hiring, Lanch and Merger, and returns their ids.
+pub fn spend_on_three(lead: TestClient) -> List<Text> {
+  ids = ["Hiring", "Lanch", "Merger"].map(name => new_objective(lead, name))
+  _ = spend(lead, 5000, ids[0..1], "fees", "2027-01-05")
+  _ = spend(lead, 9001, ids[1..2], "ads", "2027-01-06")
+  _ = spend(lead, 900, ids[2..3], "travel", "2027-01-07")
+  ids
+}
+
 // Ann and Cy are in one team, and the ids are its objectives'. Bo is in another.
 pub data Review {
   ann: TestClient,

@@ -4,7 +4,7 @@ import server/scenarios { TestClient, anonymous, set_peer, wait }
 import server/test_db
 import ./scenes {
   Person, new_member, new_team, admin, budget, named, new_lead, new_objective, new_view, spend,
-  with_server,
+  with_server, with_token,
 }
 
 with scenarios
@@ -31,6 +31,19 @@ test "the admin lists teams and their members" {
       == "[\{\"id\":\"{ann.id}\",\"name\":\"ann\"}]"
     expect admin().get("/teams/{ann.id}/members").status() == 404
     expect admin().post("/teams/{ann.id}/members", named("cy")).status() == 404
+  })
+}
+
+test "members who have the same name are each listed once, across pages" {
+  with_server(() => {
+    team = new_team("Growth")
+    ids = List.filled_by(3, _ => new_member(team, "Ann").id)
+    path = "/teams/{team}/members?limit=1"
+    first = admin().get(path)
+    second = admin().get("{path}&after={first.text_at("next")}")
+    third = admin().get("{path}&after={second.text_at("next")}")
+    expect [first, second, third].map(page => page.text_at("items.0.id")).sorted() == ids.sorted()
+    expect not third.contains("next")
   })
 }
 
@@ -67,6 +80,17 @@ test "a token stops working when it's replaced, or its member is removed" {
     expect bo.client.get("/team").status() == 200
     expect admin().delete("/members/{bo.id}").status() == 204
     expect bo.client.get("/team").status() == 401
+  })
+}
+
+test "a request for a token issues a new one, even under the same idempotency key" {
+  with_server(() => {
+    ann = new_member(new_team("Growth"), "ann")
+    keyed = admin().with_header("idempotency-key", "k1")
+    issued = List.filled_by(2, _ => keyed.post("/members/{ann.id}/token", ""))
+    expect issued.map(reply => reply.status()) == [201, 201]
+    expect issued.map(reply => with_token("ann", reply.text_at("token")).get("/team").status())
+      == [401, 200]
   })
 }
 

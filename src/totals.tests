@@ -131,6 +131,7 @@ test "a key that's unknown or repeated gets 400, and so does a page that isn't v
     for path in ["/totals", "/views/{new_view(ann, "All", "").text_at("id")}/totals"] {
       for by in [
         "date", "month,month", "month,category,month", "Month", "month,", ",", "-month", "cents",
+        "objective,%20month",
       ] {
         for refused in [ann.get("{path}?by={by}"), ann.get("{path}.csv?by={by}")] {
           expect refused.status() == 400 and refused.text_at("field") == "by"

@@ -6,11 +6,14 @@ import ./database
 import ./main
 import ./scenes {
   admin, items_in, search_path, breaks_constraint, breaks_rule, new_lead, new_member, new_objective,
-  new_team, new_view, numbers_at, send_sql, spend, spend_on_launch_and_hiring, summary, with_server,
+  new_team, new_view, numbers_at, send_sql, spend, spend_on_launch_and_hiring, spend_on_three,
+  summary, with_server,
 }
 
 with scenarios
 with Keys, keys.KeyChecks = scenes.test_keys()
+
+fn events_path(view: Reply) -> Text { "/views/{view.text_at("id")}/events" }
 
 test "a view matches the same events as when it was saved, unless it's asked for new ones" {
   with_server(() => {
@@ -77,6 +80,18 @@ test "a view that couldn't be read back isn't saved" {
   })
 }
 
+test "a view's sort order may have 10,000 bytes, and no more" {
+  with_server(() => {
+    ann = new_lead("ann")
+    _ = spend_on_three(ann)
+    longest = new_view(ann, "Longest", "", "amount_cents".pad_end(10_000))
+    expect summary(ann.get(events_path(longest))) == ([3, 1, 2], 14901)
+
+    refused = new_view(ann, "Too long", "", "amount_cents".pad_end(10_001))
+    expect refused.status() == 400 and refused.text_at("field") == "sort"
+  })
+}
+
 test "a view that's already saved keeps its events, though its filter would now be refused" {
   with_server(() => {
     ann = new_lead("ann")
@@ -111,6 +126,20 @@ test "a view is only for the member who saved it" {
     expect ann.client.get("/views").text_at("items.0.id") == id
     expect ann.client.delete("/views/{id}").status() == 204
     expect ann.client.get("/views/{id}").status() == 404
+  })
+}
+
+test "a view that takes a deleted one's name is a new view" {
+  with_server(() => {
+    ann = new_lead("ann")
+    ids = spend_on_three(ann)
+    deleted = "/views/{new_view(ann, "Review", "").text_at("id")}"
+    _ = spend(ann, 99, ids[..1], date: "2027-01-08")
+    expect ann.delete(deleted).status() == 204
+    expect summary(ann.get(events_path(new_view(ann, "Review", "")))) == ([4, 3, 2, 1], 15000)
+    for route in ["events", "events.csv", "totals", "totals.csv"] {
+      expect ann.get("{deleted}/{route}").status() == 404
+    }
   })
 }
 
@@ -283,8 +312,6 @@ test "the database refuses to change a view, or to save one that covers events y
 fn rename_by_sql(old_name: Str, name: Str) {
   send_sql("update objective set name = {name} where name = {old_name}")
 }
-
-fn events_path(view: Reply) -> Text { "/views/{view.text_at("id")}/events" }
 
 test "a view matches the same events after a rename, however its filter reads the name" {
   with_server(() => {
