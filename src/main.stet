@@ -63,7 +63,13 @@ claim never uses http.Router.adds except [
 ]
 
 // Only a view that's already saved can run a filter that would now be refused.
-claim never uses search.Search.saved_query except [search.Search.query, views.View.query]
+claim never uses search.Search.saved_query except [views.View.query]
+
+claim never uses search.Search.build except [
+  search.Search.query,
+  search.Search.trial_query,
+  search.Search.saved_query,
+]
 
 // These choose their plans first. A search that's run without that can take minutes.
 claim never uses db_query.Query.page_in except [search.read_page, totals.read_page, views.save_view]

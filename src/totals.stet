@@ -198,7 +198,7 @@ fn read_page(
     }
   }
 
-  place = find_place(edit tx, member, paging, query.filters_by_name or by.has(:objective))
+  place = find_place(edit tx, member, paging, query.rename_changes_matches or by.has(:objective))
   spending = find_spending(edit tx, member, query)
   page = sums_of(member, spending, by).page_in<PagedSum>(edit tx, place.request)
   all_pages = page.items.first()?.all_pages else row.required(

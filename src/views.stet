@@ -12,7 +12,7 @@ import ./name { Name }
 import ./paging { Paging }
 import ./plans
 import ./routes
-import ./search { EventPage, Search }
+import ./search { EventPage, SavedAt, Search }
 
 pub fn add_routes(edit router: http.Router<Bearer>) {
   routes.change(edit router, "POST /views", save_view)
@@ -38,8 +38,8 @@ pub View is row_ids.Searchable
 pub data Scope is http.Query { include_new: Bool = false }
 
 pub fn View.query(self, member: Member, scope: Scope) -> search.Query {
-  up_to: Int? = if scope.include_new { none } else { @last_event_number }
-  Search { filter: @filter, sort: @sort }.saved_query(member, up_to, @last_naming_number)
+  saved_at = SavedAt { last_event: @last_event_number, last_naming: @last_naming_number }
+  Search { filter: @filter, sort: @sort }.saved_query(member, saved_at, scope.include_new)
 }
 
 type SearchText = Text where it.size <= 10_000
@@ -49,7 +49,7 @@ data NewView is Json { name: Name, filter: SearchText = "", sort: SearchText = "
 fn save_view(member: Member, edit tx: Tx, new: NewView) -> Created<View> {
   // Only Postgres can refuse some filters, so try this one. It's tried on no events, since the
   // team's other writes are waiting.
-  trial = Search { filter: new.filter, sort: new.sort }.query(member, up_to: 0)
+  trial = Search { filter: new.filter, sort: new.sort }.trial_query(member)
   plans.choose(edit tx, member)
   _ = trial.events.page_in<EventRow>(edit tx, db.PageRequest { limit: 1 })
 
