@@ -46,10 +46,10 @@ fn events_in(member: Member, period: Period) -> sql.Rows<Events> {
 }
 
 // A line, as the database adds it up. It has no budget if none of the months has one.
-pub data Sums is Row { objective: Objective, budget: i128?, spent: i128 }
+pub data BalanceRow is Row { objective: Objective, budget: i128?, spent: i128 }
 
 // This is a union, since Postgres may work out a joined sum again for each objective.
-fn sums_in(member: Member, period: Period) -> sql.Rows<Sums> {
+fn lines_in(member: Member, period: Period) -> sql.Rows<BalanceRow> {
   """
     select id, max(name) as name, sum(budget) as budget, sum(spent) as spent from (
       select id, name, null::bigint as budget, 0 as spent from {access.objectives(member)}
@@ -64,9 +64,9 @@ fn sums_in(member: Member, period: Period) -> sql.Rows<Sums> {
 }
 
 // Returns all of the lines, in order.
-pub fn all_sums(edit tx: Tx, member: Member, period: Period) -> List<Sums> {
+pub fn all_lines(edit tx: Tx, member: Member, period: Period) -> List<BalanceRow> {
   plans.choose(edit tx, member)
-  tx.all<Sums>("select * from {sums_in(member, period)} sums order by name")
+  tx.all<BalanceRow>("select * from {lines_in(member, period)} line order by name")
 }
 
 pub type Balance {
@@ -84,17 +84,17 @@ pub type Balance {
 
 pub Balance is Json
 
-spec fn is_balance_of(balance: Balance, sums: Sums) -> Bool {
-  balance.objective == sums.objective
-    and balance.spent_cents == sums.spent
-    and if sums.budget is some(budget) {
+spec fn is_balance_of(balance: Balance, line: BalanceRow) -> Bool {
+  balance.objective == line.objective
+    and balance.spent_cents == line.spent
+    and if line.budget is some(budget) {
       balance.budget_cents is some(cents) and cents == budget
     } else {
       balance.budget_cents is none
     }
 }
 
-pub fn Sums.balance(self) -> Balance {
+pub fn BalanceRow.balance(self) -> Balance {
   claim if succeeds { is_balance_of(result, self) }
   claim fails
     == (money.is_too_large(@spent)
@@ -117,7 +117,7 @@ BalancePage is Json
 fn list_balances(member: Member, edit tx: Tx, months: Months, paging: Paging) -> BalancePage {
   // No line that the database returned is left out, repeated or changed by a cent.
   claim if succeeds {
-    any Tx.page<Sums>(_, _, _, _) returned found {
+    any Tx.page<BalanceRow>(_, _, _, _) returned found {
       result.items.size == found.items.size
         and any find_place(_, _, _, _) returned place { result.next == place.next(found.next) }
         and every at, balance in result.items { is_balance_of(balance, found.items[at]) }
@@ -127,12 +127,12 @@ fn list_balances(member: Member, edit tx: Tx, months: Months, paging: Paging) ->
   period = months.period()
   place = find_place(edit tx, member, paging, goes_by_names: true)
   plans.choose(edit tx, member)
-  page = tx.page<Sums>(sums_in(member, period), "name", place.request)
+  page = tx.page<BalanceRow>(lines_in(member, period), "name", place.request)
   all_pages = row.required(
     tx.one<i128>("select coalesce(sum(amount_cents), 0) from {events_in(member, period)}")
   )
 
-  items = page.items.map(sums => sums.balance())
+  items = page.items.map(line => line.balance())
   BalancePage {
     total_cents: money.figure(items.sum(balance => balance.spent_cents)),
     all_pages_cents: money.figure(all_pages),

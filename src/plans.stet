@@ -6,64 +6,47 @@
 import sql
 import server/db { Tx }
 import server/row
-import server/row_ids { Id }
-import ./access { Events, Member }
-import ./events { EventRow }
+import ./access { Member }
 
-// Once a team has been analyzed (see src/database.stet), each statement is planned for that team,
-// and can often find a page without reading all of its events. Returns how many events the team had
-// when it was last analyzed, or else 0.
-pub fn choose(edit tx: Tx, member: Member) -> ignorable Int {
-  analyzed_events = row.required(tx.one<Int>("select analyzed_events from {access.team(member)}"))
-  if analyzed_events > 0 {
-    _ = tx.one<Text>("select set_config('plan_cache_mode', 'force_custom_plan', true)")
-  } else {
-    use_steady(edit tx)
-  }
-
-  analyzed_events
+// Chooses the plans that suit the member's team.
+pub fn choose(edit tx: Tx, member: Member) {
+  if analyzed_events(edit tx, member) is none { use_steady(edit tx) } else { use_tailored(edit tx) }
 }
 
-// Like `choose`, for adding up all of the `matching` events. Even with statistics, Postgres can't
-// tell how many events a test on objectives will pass, so this only lets it use hash joins.
-//
-// Those read all of the team's rows. So if only a few events match, this returns their ids, for the
-// caller to read just those.
-pub fn choose_for_sums(
-  edit tx: Tx,
-  member: Member,
-  matching: sql.Rows<EventRow>,
-) -> List<Id<Events>>? {
-  analyzed_events = choose(edit tx, member)
-  if analyzed_events == 0 { return none }
-
-  // Without `materialized`, the limit would favor plans that are only quick if many events match.
-  few = min(analyzed_events / 50, 10_000)
-  ids = tx.all<Id<Events>>("""
-    with found as materialized (select id from {matching} event) select id::uuid from found limit {few + 1}
-    """)
-
-  _ = tx.one<Text>("""
-    select set_config('enable_nestloop', 'off', true)
-      || set_config('enable_mergejoin', 'off', true)
-      || set_config('jit', 'off', true)
-    """)
-
-  if ids.size <= few { ids } else { none }
+// Returns how many events the team had when it was last analyzed (see src/database.stet), or none
+// if it hasn't been.
+pub fn analyzed_events(edit tx: Tx, member: Member) -> Int? {
+  count = row.required(tx.one<Int>("select analyzed_events from {access.team(member)}"))
+  if count > 0 { count } else { none }
 }
+
+// Tailored plans are for a team that's been analyzed. Each statement is planned for that team, and
+// can often find a page without reading all of its events.
+pub fn use_tailored(edit tx: Tx) {
+  _ = tx.one<Text>("select set_config('plan_cache_mode', 'force_custom_plan', true)")
+}
+
+// A hash join reads each of its sides once, however badly Postgres misjudges their sizes. A plan
+// that can't avoid another kind gets a huge estimated cost, which would set off the JIT.
+const only_hash_joins: Sql = """
+  set_config('enable_nestloop', 'off', true)
+    || set_config('enable_mergejoin', 'off', true)
+    || set_config('jit', 'off', true)
+  """
+
+// Limits tailored plans to hash joins.
+pub fn use_hash_joins(edit tx: Tx) { _ = tx.one<Text>("select {only_hash_joins}") }
 
 // Steady plans are the same for every team. They only use indexes and hash joins, so their time
 // grows in step with the team's own rows, whatever the statistics say.
 //
 // A connection keeps a statement's generic plan even if the settings change. So a statement that
-// relies on this must never be sent without either this or `choose`.
+// relies on this must never be sent without either this or `use_tailored`.
 pub fn use_steady(edit tx: Tx) {
   _ = tx.one<Text>("""
     select set_config('plan_cache_mode', 'force_generic_plan', true)
-      || set_config('enable_nestloop', 'off', true)
-      || set_config('enable_mergejoin', 'off', true)
       || set_config('enable_seqscan', 'off', true)
       || set_config('max_parallel_workers_per_gather', '0', true)
-      || set_config('jit', 'off', true)
+      || {only_hash_joins}
     """)
 }

@@ -124,11 +124,11 @@ fn download_view_totals(
 }
 
 fn send_totals(member: Member, edit out: http.Stream, name: Str, query: search.Query, by: [Key]) {
-  sums = read_in_turn(member, tx => totals.all_sums(edit tx, member, query, by))
+  lines = read_in_turn(member, tx => totals.all_lines(edit tx, member, query, by))
   keys =
     by.map(key => Column { name: key.name, format: if key is :month { :general } else { :words } })
   columns = keys + [Column { name: "cents" }, Column { name: "events" }]
-  send_report(edit out, name, columns, sums, sum => total_cells(sum.total(), by))
+  send_report(edit out, name, columns, lines, line => total_cells(line.total(), by))
 }
 
 fn total_cells(total: Total, by: [Key]) -> List<Text> {
@@ -149,7 +149,7 @@ fn total_cells(total: Total, by: [Key]) -> List<Text> {
 
 fn download_balances(member: Member, edit out: http.Stream, months: Months) {
   period = months.period()
-  found = read_in_turn(member, tx => balances.all_sums(edit tx, member, period))
+  lines = read_in_turn(member, tx => balances.all_lines(edit tx, member, period))
   columns = [
     Column { name: "objective", format: :words },
     Column { name: "budget_cents" },
@@ -157,7 +157,7 @@ fn download_balances(member: Member, edit out: http.Stream, months: Months) {
     Column { name: "left_cents" },
   ]
 
-  send_report(edit out, "budgets", columns, found, sums => balance_cells(sums.balance()))
+  send_report(edit out, "budgets", columns, lines, line => balance_cells(line.balance()))
 }
 
 fn balance_cells(balance: Balance) -> List<Text> {

@@ -9,7 +9,7 @@ import server/db_query { column }
 import server/http
 import server/row
 import server/row_ids { Id }
-import ./access { Bearer, Member, Objectives, Shares, Views }
+import ./access { Bearer, Events, Member, Objectives, Shares, Views }
 import ./events { EventRow }
 import ./money { Figure }
 import ./objectives { Objective }
@@ -51,21 +51,60 @@ pub fn Grouping.keys(self) -> List<Key> {
   keys
 }
 
-// ## Adding up
+// ## Finding the spending
 
 // The events that match a filter, and rows that include all of their shares.
 data Spending { events: sql.Rows<EventRow>, shares: sql.Rows<Shares> }
 
-// This also chooses the plans for adding them up.
+// Returns the rows to add up, and chooses the plans for doing that.
+//
+// Even with statistics, Postgres can't tell how many events a test on objectives will pass, so
+// totals always use hash joins. Those read all of the team's rows. So for a team that's large
+// enough to have been analyzed, this runs the search first, to see if a few rows will do.
 fn find_spending(edit tx: Tx, member: Member, query: search.Query) -> Spending {
-  (matching, shares) = (query.events.rows<EventRow>(), access.shares(member).read_only())
-  ids = plans.choose_for_sums(edit tx, member, matching)
-    else return Spending { events: matching, shares }
+  by_filter = Spending {
+    events: query.events.rows<EventRow>(),
+    shares: access.shares(member).read_only(),
+  }
+
+  team_events = plans.analyzed_events(edit tx, member) else {
+    plans.use_steady(edit tx)
+    return by_filter
+  }
+
+  // The search may use any kind of join, so that a narrow filter's is quick.
+  plans.use_tailored(edit tx)
+  few = ids_if_few(edit tx, by_filter.events, team_events)
+  plans.use_hash_joins(edit tx)
+
+  ids = few else return by_filter
   Spending {
     events: "select * from {access.events(member)} where id = any({ids})",
-    shares: shares.where("event_id = any({ids})"),
+    shares: by_filter.shares.where("event_id = any({ids})"),
   }
 }
+
+// Looking up an event by its id costs as much as scanning this many or more, so lookups only pay
+// for a small part of a team's events.
+const scanned_per_lookup = 50
+
+// The ids come to the server and go back in each statement, so even a huge team's list is kept to a
+// few hundred kilobytes.
+const max_lookups = 10_000
+
+// Returns the ids of the `matching` events, or none if there are too many to look up one by one.
+fn ids_if_few(edit tx: Tx, matching: sql.Rows<EventRow>, team_events: Int) -> List<Id<Events>>? {
+  most = min(team_events / scanned_per_lookup, max_lookups)
+
+  // Without `materialized`, the limit would favor plans that are only quick if many events match.
+  ids = tx.all<Id<Events>>("""
+    with found as materialized (select id from {matching} event) select id::uuid from found limit {most + 1}
+    """)
+
+  if ids.size <= most { ids } else { none }
+}
+
+// ## Adding up
 
 // Some of an event's cents. A line has at most one part of each event, so it can count its parts.
 data Part is Row {
@@ -96,7 +135,7 @@ fn parts_of(member: Member, spending: Spending, by: [Key]) -> sql.Rows<Part> {
 
 // A line, as the database adds it up. It only has the keys that were asked for, and its month is
 // the first day of that.
-pub data Sum is Row {
+pub data TotalRow is Row {
   objective_id: Id<Objectives>?,
   objective: Text?,
   category: Text?,
@@ -106,11 +145,11 @@ pub data Sum is Row {
 }
 
 // A page's line also has the total of all the pages, so that the filter needn't be run again.
-data PagedSum is Row { sum: Sum, all_pages: i128 }
+data PagedRow is Row { line: TotalRow, all_pages: i128 }
 
 // The lines are a query of their own, so that they're sorted and paged just as events are.
-fn sums_of(member: Member, spending: Spending, by: [Key]) -> db_query.Query {
-  sums: sql.Rows<PagedSum> = """
+fn lines_of(member: Member, spending: Spending, by: [Key]) -> db_query.Query {
+  lines: sql.Rows<PagedRow> = """
     select objective_id, objective,
       case when {by.has(:category)} then category end as category,
       case when {by.has(:month)} then date_trunc('month', date::timestamp)::date end as month,
@@ -124,7 +163,7 @@ fn sums_of(member: Member, spending: Spending, by: [Key]) -> db_query.Query {
     filters.everything(),
     order,
     _ => db_query.table(
-      sums,
+      lines,
       fields: [
         column("objective_id", :uuid),
         column("objective", :text),
@@ -141,9 +180,9 @@ fn sums_of(member: Member, spending: Spending, by: [Key]) -> db_query.Query {
 }
 
 // Returns all of the lines, in order.
-pub fn all_sums(edit tx: Tx, member: Member, query: search.Query, by: [Key]) -> List<Sum> {
+pub fn all_lines(edit tx: Tx, member: Member, query: search.Query, by: [Key]) -> List<TotalRow> {
   spending = find_spending(edit tx, member, query)
-  tx.all(sums_of(member, spending, by).select<Sum>())
+  tx.all(lines_of(member, spending, by).select<TotalRow>())
 }
 
 pub data Total is Json {
@@ -154,11 +193,11 @@ pub data Total is Json {
   events: Int,
 }
 
-spec fn has_figures_of(total: Total, sum: Sum) -> Bool {
-  total.cents == sum.cents and total.events == sum.events
+spec fn has_figures_of(total: Total, line: TotalRow) -> Bool {
+  total.cents == line.cents and total.events == line.events
 }
 
-pub fn Sum.total(self) -> Total {
+pub fn TotalRow.total(self) -> Total {
   claim fails == money.is_too_large(@cents)
   claim if succeeds { has_figures_of(result, self) }
 
@@ -191,27 +230,32 @@ fn read_page(
 ) -> TotalPage {
   // No line that the database returned is left out, repeated or changed by a cent.
   claim if succeeds {
-    any db_query.Query.page_in<PagedSum>(_, _, _, _) returned found {
+    any db_query.Query.page_in<PagedRow>(_, _, _, _) returned found {
       result.items.size == found.items.size
         and any find_place(_, _, _, _) returned place { result.next == place.next(found.next) }
-        and every at, total in result.items { has_figures_of(total, found.items[at].sum) }
+        and every at, total in result.items { has_figures_of(total, found.items[at].line) }
     }
   }
 
   place = find_place(edit tx, member, paging, query.rename_changes_matches or by.has(:objective))
   spending = find_spending(edit tx, member, query)
-  page = sums_of(member, spending, by).page_in<PagedSum>(edit tx, place.request)
-  all_pages = page.items.first()?.all_pages else row.required(
-    tx.one<i128>("select coalesce(sum(amount_cents), 0) from {spending.events} event")
-  )
+  page = lines_of(member, spending, by).page_in<PagedRow>(edit tx, place.request)
+  all_pages = all_pages_cents(edit tx, page.items, spending)
 
-  items = page.items.map(line => line.sum.total())
+  items = page.items.map(each => each.line.total())
   TotalPage {
     total_cents: money.figure(items.sum(total => total.cents)),
     all_pages_cents: money.figure(all_pages),
     items,
     next: place.next(page.next),
   }
+}
+
+// Each row comes with the total of all the pages. An empty page has no row to take it from, and may
+// just be past the last line, so then the events are added up again.
+fn all_pages_cents(edit tx: Tx, page: [PagedRow], spending: Spending) -> i128 {
+  if page.first() is some(first) { return first.all_pages }
+  row.required(tx.one<i128>("select coalesce(sum(amount_cents), 0) from {spending.events} event"))
 }
 
 fn list_totals(
