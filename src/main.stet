@@ -74,7 +74,7 @@ claim never uses search.Search.build except [
 // These choose their plans first. A search that's run without that can take minutes.
 claim never uses db_query.Query.page_in except [search.read_page, totals.read_page, views.save_view]
 claim never uses db_query.Query.rows except [totals.find_spending]
-claim never uses db_query.Query.select except [spreadsheet.download_view, totals.all_lines]
+claim never uses db_query.Query.select except [spreadsheet.find_matches, totals.all_lines]
 
 fn add_routes(edit router: http.Router<Bearer>) {
   teams.add_routes(edit router)

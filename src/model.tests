@@ -5,10 +5,10 @@ import json
 import keys
 import random
 import server/scenarios { TestClient }
-import ./paging { max_page_size }
 import ./scenes {
   Part, budget, new_lead, new_objective, new_view, rename, search_path, spend_in_parts, with_server,
 }
+import ./spreadsheet
 
 with scenarios
 with Keys, keys.KeyChecks = scenes.test_keys()
@@ -391,7 +391,7 @@ test "a view of several batches agrees with the model, wherever its last batch e
   with_server(() => {
     var (ann, bo) = two_teams()
     var saved = List<(Text, List<Spent>)>()
-    batch = max_page_size
+    batch = spreadsheet.batch_size
     for size in [batch - 1, batch, batch + 1, 2 * batch, 2 * batch + 1] {
       while ann.spent.size < size { ann.spend_at_random(edit rng) }
       bo.spend_at_random(edit rng)

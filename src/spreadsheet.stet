@@ -14,7 +14,6 @@ import ./balances { Balance, Months }
 import ./events { Event }
 import ./money { Cents }
 import ./objectives { Objective }
-import ./paging { max_page_size }
 import ./plans
 import ./routes
 import ./search
@@ -33,6 +32,31 @@ pub fn add_routes(edit router: http.Router<Bearer>) {
       routes.stream(edit reports, "GET /views/:id/totals.csv", download_view_totals)
       routes.stream(edit reports, "GET /budgets.csv", download_balances)
     })
+  })
+}
+
+// ## What every download does
+
+// How many events, or lines of a report, a download works on before it lets other requests run.
+pub const batch_size = 200
+
+// Runs a download's search on one snapshot, in one of the team's turns. Decoding a million rows
+// takes long enough to hold up the core's other requests, unless it yields.
+fn read_in_turn<R: Owned>(
+  member: Member,
+  find: concurrent fn(edit Tx) -> R fails error.Error,
+) -> R {
+  Work.downloading.in_turn(member.team_id(), () => {
+    var no_output = ()
+    db.long_snapshot(edit no_output, (tx, _) => serving.yielding(() => find(edit tx)))
+  })
+}
+
+// Sends the text that `fill` adds, as a file called `name`.csv.
+fn send_sheet(edit out: http.Stream, name: Str, fill: fn(edit http.BodyWriter) fails error.Error) {
+  out.send_with(http.bytes(200, sheets.content_type, []).as_attachment("{name}.csv"), to => {
+    to.add("\u{feff}")  // Without this byte order mark, Excel doesn't read it as UTF-8.
+    fill(edit to)
   })
 }
 
@@ -68,33 +92,27 @@ fn lines_of(event: Event, names: Map<Id<Objectives>, Text>) -> List<Line> {
 
 data Match is Row { number: Int }
 
-data Matches { numbers: List<Int> = [], names: Map<Id<Objectives>, Text> = Map() }
+data Matches { numbers: List<Int>, names: Map<Id<Objectives>, Text> }
+
+fn find_matches(edit tx: Tx, member: Member, query: search.Query) -> Matches {
+  plans.choose(edit tx, member)
+  numbers = tx.all(query.events.select<Match>()).map(each => each.number)
+  named = tx.all<Objective>("select * from {access.objectives(member)}")
+  Matches { numbers, names: Map.of(named, each => (each.id, copy each.name)) }
+}
 
 // This first lists the matches and the objectives' names, from one snapshot, and then reads and
 // sends a batch of the events at a time. Nothing else about an event can change, so the batches
 // agree, and a slow client holds no database connection.
 fn download_view(member: Member, edit out: http.Stream, id: Id<Views>, scope: Scope) {
   view = db.snapshot(tx => views.find_view(member, edit tx, id))
-  var matches = Matches {}
-  Work.downloading.in_turn(member.team_id(), () => {
-    db.long_snapshot(edit matches, (tx, found) => {
-      plans.choose(edit tx, member)
-      for each in tx.all(view.query(member, scope).events.select<Match>()) {
-        found.numbers.push(each.number)
-      }
-
-      for each in tx.all<Objective>("select * from {access.objectives(member)}") {
-        found.names[each.id] = each.name
-      }
-    })
-  })
-
-  out.send_with(http.bytes(200, sheets.content_type, []).as_attachment("{view.name}.csv"), to => {
+  matches = read_in_turn(member, tx => find_matches(edit tx, member, view.query(member, scope)))
+  send_sheet(edit out, view.name, to => {
     var sheet = csv.Writer.for_people(',')
     sheet.write_header<Line>()
-    to.add("\u{feff}{sheet.take_text()}")  // Without this mark, Excel doesn't read it as UTF-8.
+    to.add(sheet.take_text())
 
-    for batch in matches.numbers.chunks(max_page_size) {
+    for batch in matches.numbers.chunks(batch_size) {
       for event in db.snapshot(tx => events.numbered(edit tx, member, batch)) {
         for line in lines_of(event, matches.names) {
           sheet.write_record(line) catch _ { panic("a line has the header's columns") }
@@ -175,20 +193,6 @@ fn balance_cells(balance: Balance) -> List<Text> {
 // ' before one that has 16, and a spreadsheet's sum would then leave it out.
 data Column { name: Text, format: csv.ColumnFormat = :general }
 
-// Reads a report's rows from one snapshot, in one of the team's turns. Decoding a million of them
-// takes long enough to hold up the core's other requests, unless it yields.
-fn read_in_turn<R: Owned>(
-  member: Member,
-  find: concurrent fn(edit Tx) -> List<R> fails error.Error,
-) -> List<R> {
-  var rows = List<R>()
-  Work.downloading.in_turn(member.team_id(), () => {
-    db.long_snapshot(edit rows, (tx, found) => found = serving.yielding(() => find(edit tx)))
-  })
-
-  rows
-}
-
 // The whole sheet is written before any of it is sent, since its last row may get it refused.
 fn send_report<R>(
   edit out: http.Stream,
@@ -199,14 +203,14 @@ fn send_report<R>(
 ) {
   var sheet = csv.Writer.for_people(',', columns.map(column => column.format))
   sheet.write_row(columns.map(column => copy column.name))
-  var pieces: List<Text> = ["\u{feff}{sheet.take_text()}"]
-  for batch in rows.chunks(max_page_size) {
+  var pieces: List<Text> = [sheet.take_text()]
+  for batch in rows.chunks(batch_size) {
     if not tasks.yield_now() { fail error.stopped("the download was stopped") }
     for each in batch { sheet.write_row(cells_of(each)) }
     pieces.push(sheet.take_text())
   }
 
-  out.send_with(http.bytes(200, sheets.content_type, []).as_attachment("{name}.csv"), to => {
+  send_sheet(edit out, name, to => {
     for piece in pieces { to.add(piece) }
   })
 }

@@ -91,10 +91,10 @@ test "a download that fails after some of it was sent doesn't look whole" {
     longest_name = "💶".repeat(100)
     ann = new_lead("ann")
     _ = new_objective(ann, longest_name)
-    insert_events(max_page_size + 1, longest_name)
+    insert_events(batch_size + 1, longest_name)
     path = "/views/{new_view(ann, "All", "").text_at("id")}/events.csv"
     download = simulate(() => ann.get(path))
-    if download.end is :status(200) { expect cells(download).size == max_page_size + 1 }
+    if download.end is :status(200) { expect cells(download).size == batch_size + 1 }
   })
 }
 
@@ -102,7 +102,7 @@ test "a download has one name for an objective, though it's renamed between the 
   with_server(() => {
     ann = new_lead("ann")
     _ = new_objective(ann, "Name 0")
-    insert_events(3 * max_page_size, "travel")
+    insert_events(3 * batch_size, "travel")
     path = "/views/{new_view(ann, "All", "objective.name = 'Name 0'").text_at("id")}/events.csv"
     set_peer("sql", :slow(200ms))
     ((download, downloaded_at), renamed_until) = tasks.all(
@@ -118,7 +118,7 @@ test "a download has one name for an objective, though it's renamed between the 
 
     names = cells(download).map(line => copy line[3])
     expect downloaded_at < renamed_until and names[0] != "Name 0"
-    expect names.size == 3 * max_page_size and Set.of(names).size == 1
+    expect names.size == 3 * batch_size and Set.of(names).size == 1
   })
 }
 
@@ -180,10 +180,10 @@ test "a long download gets 400 if only its last line is too large" {
     // The lines before it are over the 64 KB that the server holds back.
     ann = new_lead("ann")
     goal = new_objective(ann, "💶".repeat(100))
-    for year in 1001..=1000 + max_page_size { spend_many(goal, 1, 100, "{year}-01-01") }
+    for year in 1001..=1000 + batch_size { spend_many(goal, 1, 100, "{year}-01-01") }
     spend_many(goal, 9007, money.max_cents)
     path = "/totals.csv?by=objective,month"
-    expect rows_in(ann.get(path)).size == max_page_size + 2
+    expect rows_in(ann.get(path)).size == batch_size + 2
 
     spend_many(goal, 1, money.max_cents)
     expect is_too_large(ann.get(path))
