@@ -3,8 +3,8 @@ import keys
 import server/scenarios
 import ./money { max_cents }
 import ./scenes {
-  Review, budget, is_too_large, items_in, new_lead, new_objective, rows_in, send_sql, spend,
-  spend_for_review, spend_many, totals_in, with_server,
+  Review, budget, insert_events, is_too_large, items_in, new_lead, new_objective, rows_in, send_sql,
+  spend, spend_for_review, totals_in, with_server,
 }
 
 with scenarios
@@ -95,7 +95,8 @@ test "spending that's too large to be exact is refused" {
   set_time_limit(5m)
   with_server(() => {
     ann = new_lead("ann")
-    spend_many(new_objective(ann, "Launch"), 9008, max_cents)
+    _ = new_objective(ann, "Launch")
+    send_sql(insert_events("Launch", count: 9008, cents: max_cents))
     expect is_too_large(ann.get("/budgets?from=2027-01"))
     expect is_too_large(ann.get("/budgets.csv?from=2027-01"))
 

@@ -3,21 +3,10 @@ import sql
 import server/scenarios
 import server/test_db
 import ./main
-import ./scenes { new_lead, new_objective, send_sql, spend, with_server }
+import ./scenes { insert_events, new_lead, new_objective, send_sql, spend, with_server }
 
 with scenarios
 with Keys, keys.KeyChecks = scenes.test_keys()
-
-// Gives the team more events, much faster than requests would. Each is for all of its objectives.
-fn insert_events(team: Str, first: Int, last: Int) -> Sql {
-  """
-    with added as (
-      insert into event (team_id, number, date, category, amount_cents)
-      select id, generate_series({first}::bigint, {last}::bigint), '2027-01-01', 'travel', 0
-      from team where name = {team} returning *)
-    insert into share select team_id, added.id, 0, objective.id, 0 from added join objective using (team_id)
-    """
-}
 
 // Returns a number for each team, in order of name.
 fn analyzed_events() -> List<Int?> {
@@ -39,17 +28,17 @@ test "the tables are analyzed with a team's 8,000th event, and again once it has
   with_server(() => {
     (ann, _) = (new_lead("ann"), new_lead("bo"))
     launch = new_objective(ann, "Launch")
-    send_sql(insert_events("ann's team", 1, 7999))
+    send_sql(insert_events("Launch", count: 7999))
     expect analyzed_events() == [0, 0]
 
     expect spend(ann, 100, [launch, new_objective(ann, "Hiring")]).status() == 201
     expect analyzed_events() == [8000, 0]
     expect tables_that_know("ann's team") == ["event", "objective", "objective_name", "share"]
 
-    send_sql(insert_events("ann's team", 8001, 15_999))
+    send_sql(insert_events("Launch", count: 7999))
     expect analyzed_events() == [8000, 0]
 
-    send_sql(insert_events("ann's team", 16_000, 16_500))
+    send_sql(insert_events("Launch", count: 501))
     expect analyzed_events() == [16_500, 0]
   })
 }
@@ -58,9 +47,9 @@ test "a team that was already large is analyzed when the server is upgraded" {
   set_time_limit(5m)
   stored: List<Sql> = [
     "insert into team (name) values ('Large'), ('Small')",
-    "insert into objective (team_id, name) select id, 'Launch' from team",
-    insert_events("Large", 1, 8100),
-    insert_events("Small", 1, 500),
+    "insert into objective (team_id, name) select id, name || ' launch' from team",
+    insert_events("Large launch", count: 8100),
+    insert_events("Small launch", count: 500),
   ]
 
   test_db.run(main.main, Migrations.steps[..20], inserts: stored, () => {

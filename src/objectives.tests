@@ -6,8 +6,8 @@ import server/test_db
 import ./database
 import ./main
 import ./scenes {
-  admin, budget, items_in, new_view, rename, rows_in, search_path, spend, summary, totals_in, named,
-  new_lead, new_member, new_objective, new_team, with_server,
+  admin, budget, insert_events, items_in, new_view, rename, rows_in, search_path, spend, summary,
+  totals_in, named, new_lead, new_member, new_objective, new_team, with_server,
 }
 
 with scenarios
@@ -264,14 +264,12 @@ test "objectives that were invisible or alike before the upgrade go on working" 
     "insert into team (name) values ('Growth')",
     "insert into member (team_id, name) select id, 'Ann' from team",
     """
-      with spent (number, name, cents) as (values (1, 'Caf\u{e9}', 100), (2, 'Cafe\u{301}', 20), (3, '\u{200b}', 3)),
-      goals as (insert into objective (team_id, name) select id, spent.name from team, spent returning *),
-      added as (
-        insert into event (team_id, number, date, category, amount_cents)
-        select id, number, '2027-01-05', 'ads', cents from team, spent returning *)
-      insert into share
-      select added.team_id, added.id, 0, goals.id, cents from added join spent using (number) join goals using (name)
+      insert into objective (team_id, name)
+      select id, unnest(array['Caf\u{e9}', 'Cafe\u{301}', '\u{200b}']) from team
       """,
+    insert_events("Caf\u{e9}", cents: 100),
+    insert_events("Cafe\u{301}", cents: 20),
+    insert_events("\u{200b}", cents: 3),
   ]
 
   test_db.run(main.main, database.Migrations.steps[..29], inserts: old_rows, () => {

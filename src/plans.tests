@@ -1,7 +1,7 @@
 import keys
 import server/scenarios
 import ./scenes {
-  Review, new_lead, new_objective, new_view, search_path, send_sql, spend, with_server,
+  insert_events, new_lead, new_objective, new_view, search_path, send_sql, spend, with_server,
 }
 
 with scenarios
@@ -42,8 +42,8 @@ test "a team gets the same replies once it's been analyzed, and none of another 
 
 test "an analyzed team gets the same totals, whether few of its events match or many" {
   with_server(() => {
-    Review { ann, merger, .. } = scenes.spend_for_review()
-    scenes.spend_many(merger, 145, 7)  // Of 150 events, three are a few.
+    ann = scenes.spend_for_review().ann
+    send_sql(insert_events("Merger", count: 145, cents: 7))  // Of 150 events, three are a few.
 
     var paths = List<Text>()
     for last in 0..=6 {

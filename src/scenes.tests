@@ -126,17 +126,29 @@ pub fn spend_for_review() -> Review {
   Review { ann, cy, bo, launch, hiring, merger }
 }
 
-// Gives an objective `count` more events of `cents` each, much faster than requests would.
-pub fn spend_many(objective_id: Str, count: Int, cents: Int, date: Str = "2027-01-05") {
-  send_sql("""
-    with goal as (select * from objective where id::text = {objective_id}),
+// A statement that records `count` events for the only objective with this name, much faster than
+// requests would. The first has `cents`, and each of the rest has `rise` more than the last.
+// They're numbered from `first_number`, or else from the team's next.
+pub fn insert_events(
+  objective: Str,
+  count: Int = 1,
+  cents: Int = 0,
+  rise: Int = 0,
+  category: Str = "travel",
+  date: Str = "2027-01-05",
+  first_number: Int? = none,
+) -> Sql {
+  """
+    with goal as (
+      select id, team_id,
+        coalesce({first_number}::bigint, (select count(*) + 1 from event where team_id = objective.team_id)) as first
+      from objective where id = (select id from objective where name = {objective})),
     added as (
       insert into event (team_id, number, date, category, amount_cents)
-      select team_id, step + (select count(*) from event where team_id = goal.team_id),
-        {date}::text::date, 'travel', {cents}
-      from goal, generate_series(1, {count}::bigint) step returning *)
+      select team_id, first + step, {date}::text::date, {category}, {cents}::bigint + step * {rise}::bigint
+      from goal, generate_series(0, {count}::bigint - 1) step returning *)
     insert into share select added.team_id, added.id, 0, goal.id, amount_cents from added, goal
-    """)
+    """
 }
 
 pub fn budget(lead: TestClient, objective_id: Str, month: Str, cents: Int) -> Reply {

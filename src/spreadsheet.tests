@@ -2,7 +2,7 @@ import keys
 import tasks
 import server/scenarios { Reply, set_peer }
 import ./scenes {
-  new_lead, new_member, new_objective, new_team, new_view, rows_in, send_sql, spend, spend_many,
+  new_lead, new_member, new_objective, new_team, new_view, rows_in, send_sql, spend, insert_events,
   is_too_large, with_server,
 }
 
@@ -72,18 +72,6 @@ test "a download is whole or fails, whatever goes wrong" {
   })
 }
 
-// Gives the only team events 1 to `count`, much faster than requests would. Each has as many cents
-// as its number, all for the only objective.
-fn insert_events(count: Int, category: Str) {
-  send_sql("""
-    with added as (
-      insert into event (team_id, number, date, category, amount_cents)
-      select team.id, number, '2027-01-01', {category}, number
-      from team, generate_series(1, {count}::bigint) number returning *)
-    insert into share select added.team_id, added.id, 0, objective.id, amount_cents from added, objective
-    """)
-}
-
 test "a download that fails after some of it was sent doesn't look whole" {
   set_time_limit(5m)
   with_server(() => {
@@ -91,7 +79,7 @@ test "a download that fails after some of it was sent doesn't look whole" {
     longest_name = "💶".repeat(100)
     ann = new_lead("ann")
     _ = new_objective(ann, longest_name)
-    insert_events(batch_size + 1, longest_name)
+    send_sql(insert_events(longest_name, count: batch_size + 1, category: longest_name))
     path = "/views/{new_view(ann, "All", "").text_at("id")}/events.csv"
     download = simulate(() => ann.get(path))
     if download.end is :status(200) { expect cells(download).size == batch_size + 1 }
@@ -102,7 +90,7 @@ test "a download has one name for an objective, though it's renamed between the 
   with_server(() => {
     ann = new_lead("ann")
     _ = new_objective(ann, "Name 0")
-    insert_events(3 * batch_size, "travel")
+    send_sql(insert_events("Name 0", count: 3 * batch_size))
     path = "/views/{new_view(ann, "All", "objective.name = 'Name 0'").text_at("id")}/events.csv"
     set_peer("sql", :slow(200ms))
     ((download, downloaded_at), renamed_until) = tasks.all(
@@ -128,7 +116,7 @@ test "a download of a large team has every event once" {
     ann = new_lead("ann")
     _ = new_objective(ann, "Launch")
     count = 10_000  // That's enough for the team to be analyzed.
-    insert_events(count, "travel")
+    send_sql(insert_events("Launch", count, cents: 1, rise: 1, date: "2027-01-01"))
     id = new_view(ann, "All", "", "amount_cents").text_at("id")
     lines = cells(ann.get("/views/{id}/events.csv"))
     expect lines.size == count
@@ -179,13 +167,17 @@ test "a long download gets 400 if only its last line is too large" {
   with_server(() => {
     // The lines before it are over the 64 KB that the server holds back.
     ann = new_lead("ann")
-    goal = new_objective(ann, "💶".repeat(100))
-    for year in 1001..=1000 + batch_size { spend_many(goal, 1, 100, "{year}-01-01") }
-    spend_many(goal, 9007, money.max_cents)
+    goal = "💶".repeat(100)
+    _ = new_objective(ann, goal)
+    for year in 1001..=1000 + batch_size {
+      send_sql(insert_events(goal, cents: 100, date: "{year}-01-01"))
+    }
+
+    send_sql(insert_events(goal, count: 9007, cents: money.max_cents))
     path = "/totals.csv?by=objective,month"
     expect rows_in(ann.get(path)).size == batch_size + 2
 
-    spend_many(goal, 1, money.max_cents)
+    send_sql(insert_events(goal, cents: money.max_cents))
     expect is_too_large(ann.get(path))
   })
 }

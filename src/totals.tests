@@ -3,8 +3,8 @@ import keys
 import server/scenarios
 import ./money { max_cents }
 import ./scenes {
-  Review, is_too_large, items_in, new_lead, new_objective, new_view, rows_in, search_path, spend,
-  spend_for_review, spend_many, totals_in, with_server,
+  Review, insert_events, is_too_large, items_in, new_lead, new_objective, new_view, rows_in,
+  search_path, send_sql, spend, spend_for_review, totals_in, with_server,
 }
 
 with scenarios
@@ -189,7 +189,8 @@ test "a total that's too large to be exact is refused" {
   set_time_limit(5m)
   with_server(() => {
     ann = new_lead("ann")
-    spend_many(new_objective(ann, "Launch"), 9008, max_cents)
+    _ = new_objective(ann, "Launch")
+    send_sql(insert_events("Launch", count: 9008, cents: max_cents))
     expect is_too_large(ann.get("/totals")) and is_too_large(ann.get("/totals.csv"))
     expect items_in(ann.get(totals_path("number <= 9007"))) == ["Launch 9007000000000000 9007"]
   })
@@ -202,7 +203,7 @@ test "a page or a download is refused just if one of its own figures is too larg
     ann = new_lead("ann")
     (a, b, c) = (new_objective(ann, "A"), new_objective(ann, "B"), new_objective(ann, "C"))
     largest = sign * 9_007_199_254_740_991
-    spend_many(b, 9007, sign * max_cents)
+    send_sql(insert_events("B", count: 9007, cents: sign * max_cents))
     _ = spend(ann, largest % max_cents, [b])
     expect totals_in(ann.get("/totals")) == (largest, largest)
 

@@ -5,9 +5,9 @@ import server/test_db
 import ./database
 import ./main
 import ./scenes {
-  admin, items_in, search_path, breaks_constraint, breaks_rule, new_lead, new_member, new_objective,
-  new_team, new_view, numbers_at, send_sql, spend, spend_on_launch_and_hiring, spend_on_three,
-  summary, with_server,
+  admin, insert_events, items_in, search_path, breaks_constraint, breaks_rule, new_lead, new_member,
+  new_objective, new_team, new_view, numbers_at, send_sql, spend, spend_on_launch_and_hiring,
+  spend_on_three, summary, with_server,
 }
 
 with scenarios
@@ -240,7 +240,7 @@ test "an event that was stored before that rule can't gain a share either" {
   stored: List<Sql> = [
     "insert into team (name) values ('Growth')",
     "insert into objective (team_id, name) select id, 'Launch' from team",
-    insert_event(1),
+    insert_events("Launch"),
     "insert into objective (team_id, name) select id, 'Hiring' from team",
   ]
 
@@ -259,26 +259,16 @@ test "an event that was stored before that rule can't gain a share either" {
   })
 }
 
-// Adds an event of 0 cents to each team that has an objective.
-fn insert_event(number: Int) -> Sql {
-  """
-    with added as (
-      insert into event (team_id, number, date, category, amount_cents)
-      select distinct team_id, {number}::bigint, date '2027-01-01', 'ads', 0 from objective returning *)
-    insert into share select team_id, added.id, 0, objective.id, 0 from added join objective using (team_id)
-    """
-}
-
 test "the database refuses an event that a view already covers, or a gap where one could go" {
   with_server(() => {
     ann = new_lead("ann")
     _ = spend(ann, 100, [new_objective(ann, "Launch")])
     view = new_view(ann, "All", "").text_at("id")
     for number in [-1, 0, 3] {
-      expect breaks_rule("event_follows_the_last", insert_event(number))
+      expect breaks_rule("event_follows_the_last", insert_events("Launch", first_number: number))
     }
 
-    expect not breaks_rule("event_follows_the_last", insert_event(2))
+    expect not breaks_rule("event_follows_the_last", insert_events("Launch", first_number: 2))
     expect numbers_at(ann, "/views/{view}/events") == [1]
   })
 }
@@ -400,7 +390,7 @@ test "a view that was saved before the upgrade keeps its events after a rename" 
     "insert into team (name) values ('Growth')",
     "insert into member (team_id, name) select id, 'Ann' from team",
     "insert into objective (team_id, name) select id, 'Lanch' from team",
-    insert_event(1),
+    insert_events("Lanch"),
     """
       insert into saved_view (team_id, member_id, name, filter, sort, last_event_number)
       select team_id, id, 'Old', 'objective.name = "Lanch"', '', 1 from member
@@ -446,15 +436,6 @@ test "a view keeps the spending of an objective that's added after it, and then 
   })
 }
 
-fn insert_travel(number: Int, cents: Int) -> Sql {
-  """
-    with added as (
-      insert into event (team_id, number, date, category, amount_cents)
-      select id, {number}::bigint, '2027-02-01', 'travel', {cents}::bigint from team returning *)
-    insert into share select team_id, added.id, 0, objective.id, amount_cents from added join objective using (team_id)
-    """
-}
-
 test "a view that lost such spending before the upgrade has it again" {
   stored: List<Sql> = [
     "insert into team (name) values ('Growth')",
@@ -465,9 +446,9 @@ test "a view that lost such spending before the upgrade has it again" {
         (values ('Ads', 'objective.name = "Ads"'), ('Not ads', 'not objective.name = "Ads"')) saved (title, filter)
       """,
     "insert into objective (team_id, name) select id, 'Ads' from team",
-    insert_travel(1, 700),
+    insert_events("Ads", cents: 700, date: "2027-02-01"),
     "update objective set name = 'Adverts'",
-    insert_travel(2, 50),
+    insert_events("Adverts", cents: 50, date: "2027-02-01"),
     "update objective set name = 'Promo'",
   ]
 
