@@ -4,9 +4,10 @@ import csv
 import json
 import keys
 import random
-import server/scenarios { TestClient }
+import server/scenarios { Reply, TestClient }
 import ./scenes {
-  Part, budget, new_lead, new_objective, new_view, rename, search_path, spend_in_parts, with_server,
+  Part, budget, new_lead, new_objective, new_view, pages_at, rename, search_path, spend_in_parts,
+  with_server,
 }
 import ./spreadsheet
 
@@ -269,21 +270,17 @@ fn expected(spent: [Spent], condition: Condition, order: [SortKey]) -> List<Spen
 
 // ## Comparing the server with the model
 
-data Page is json.Json { items: List<Spent>, total_cents: Int, next: Text? }
-
-// Follows `next` to the last page. Each page has to have its own total, and be full if more follow.
+// Returns the events on every page. Each page has to have its own total.
 fn events_at(lead: TestClient, path: Str, limit: Int = 200) -> List<Spent> {
-  var events = List<Spent>(), after = ""
-  loop {
-    reply =
-      lead.get("{path}{if path.contains("?") { "&" } else { "?" }}limit={limit}&after={after}")
-    expect reply.status() == 200
-    page = json.decode<Page>(reply.body)
-    expect page.total_cents == page.items.sum(event => event.amount_cents)
-    expect page.items.size == limit or (page.items.size < limit and page.next is none)
-    events.append(page.items)
-    after = page.next else return events
-  }
+  items_of<Spent>(pages_at(lead, path, limit), "amount_cents")
+}
+
+// Each page's total has to add up the field that's named.
+fn items_of<T: json.Json + Owned>(pages: [Reply], field: Str) -> List<T> {
+  pages.flat_map(page => {
+    expect scenes.adds_up(page, field)
+    json.decode<List<T>>(page.json_at("items"))
+  })
 }
 
 // Returns a spreadsheet's lines, without its header.
@@ -463,23 +460,12 @@ fn expected_totals(matching: [Spent], by: [Text]) -> List<Total> {
   lines.values().sorted_by(line => by.map(name => line.key(name)))
 }
 
-// Follows `next` to the last page. The pages' totals have to add up the field that's named.
+// Returns the lines on every page. Each page has to have its own total, and that of all the pages.
 fn report_at<T: json.Json + Owned>(lead: TestClient, path: Str, field: Str, limit: Int) -> List<T> {
-  var lines = List<T>(), after = "", total = 0, all_pages = Set<Int>()
-  loop {
-    page = lead.get("{path}&limit={limit}&after={after}")
-    expect page.status() == 200
-    cents = scenes.ints_in(page, "items", field)
-    expect page.int_at("total_cents") == cents.sum() and cents.size <= limit
-    total += cents.sum()
-    _ = all_pages.add(page.int_at("all_pages_cents"))
-    lines.append(json.decode<List<T>>(page.json_at("items")))
-    after = json.parse(page.body).at("next").opt_text() else break
-    expect cents.size == limit
-  }
-
-  expect all_pages.keys() == [total]
-  lines
+  pages = pages_at(lead, path, limit)
+  total = pages.sum(page => page.int_at("total_cents"))
+  expect pages.all(page => page.int_at("all_pages_cents") == total)
+  items_of<T>(pages, field)
 }
 
 test "each grouping agrees with the model, and a view's totals add up to its spreadsheet" {

@@ -4,18 +4,14 @@ import random
 import tasks
 import server/scenarios { Reply, TestClient }
 import ./scenes {
-  items_in, new_lead, new_objective, new_view, rename, spend, spend_on_three, summary, totals_in,
-  with_server,
+  items_in, new_lead, new_objective, new_view, page_of, rename, spend, spend_on_three, summary,
+  totals_in, with_server,
 }
 
 with scenarios
 with Keys, keys.KeyChecks = scenes.test_keys()
 
 const all_three: Str = `objective.name in ("Hiring", "Lanch", "Merger")`
-
-fn page_of(lead: TestClient, path: Str, after: Str = "", limit: Int = 2) -> Reply {
-  lead.get("{path}{if path.contains("?") { "&" } else { "?" }}limit={limit}&after={after}")
-}
 
 fn says_names_changed(reply: Reply) -> Bool {
   reply.status() == 409 and reply.text_at("code") == "names_changed"

@@ -230,16 +230,34 @@ pub fn search_path(filter: Str, sort: Str = "") -> Text {
   "/events?filter={filter.percent_encode()}&sort={sort.percent_encode()}"
 }
 
-// Follows `next` to the last page, and returns the events' numbers. It also checks each total.
-pub fn numbers_at(lead: TestClient, path: Str, limit: Int = 200) -> List<Int> {
-  var numbers = List<Int>(), after = ""
+pub fn page_of(client: TestClient, path: Str, after: Str = "", limit: Int = 2) -> Reply {
+  client.get("{path}{if path.contains("?") { "&" } else { "?" }}limit={limit}&after={after}")
+}
+
+// Follows `next` to the last page. Each page has to be full if more follow.
+pub fn pages_at(client: TestClient, path: Str, limit: Int) -> List<Reply> {
+  var pages = List<Reply>(), after = ""
   loop {
-    page = lead.get("{path}{if path.contains("?") { "&" } else { "?" }}limit={limit}&after={after}")
+    page = page_of(client, path, after, limit)
     expect page.status() == 200
-    expect page.int_at("total_cents") == ints_in(page, "items", "amount_cents").sum()
-    numbers.append(ints_in(page, "items", "number"))
-    after = json.parse(page.body).at("next").opt_text() else return numbers
+    (size, next) = (page.int_at("items.size"), json.parse(page.body).at("next").opt_text())
+    expect size == limit or (size < limit and next is none)
+    pages.push(page)
+    after = next else return pages
   }
+}
+
+// Returns the numbers of the events on every page. It also checks each page's total.
+pub fn numbers_at(lead: TestClient, path: Str, limit: Int = 200) -> List<Int> {
+  pages_at(lead, path, limit).flat_map(page => {
+    expect adds_up(page, "amount_cents")
+    ints_in(page, "items", "number")
+  })
+}
+
+// Whether a page's total is the sum of this field of its items.
+pub fn adds_up(page: Reply, field: Str) -> Bool {
+  page.int_at("total_cents") == ints_in(page, "items", field).sum()
 }
 
 pub fn new_view(lead: TestClient, name: Str, filter: Str, sort: Str = "") -> Reply {

@@ -38,12 +38,8 @@ test "members who have the same name are each listed once, across pages" {
   with_server(() => {
     team = new_team("Growth")
     ids = List.filled_by(3, _ => new_member(team, "Ann").id)
-    path = "/teams/{team}/members?limit=1"
-    first = admin().get(path)
-    second = admin().get("{path}&after={first.text_at("next")}")
-    third = admin().get("{path}&after={second.text_at("next")}")
-    expect [first, second, third].map(page => page.text_at("items.0.id")).sorted() == ids.sorted()
-    expect not third.contains("next")
+    pages = scenes.pages_at(admin(), "/teams/{team}/members", limit: 1)
+    expect pages.map(page => page.text_at("items.0.id")).sorted() == ids.sorted()
   })
 }
 

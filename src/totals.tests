@@ -112,16 +112,10 @@ test "the pages go on after a line with the longest or oddest names" {
     ids = names.map(name => new_objective(ann, name))
     for name in names { _ = spend(ann, 400, ids, name) }
 
-    var after = ""
-    for category in names {
-      for objective in names {
-        page = ann.get("/totals?by=category,objective,month&limit=1&after={after}")
-        expect items_in(page) == ["{objective} {category} 2027-02 100 1"]
-        after = json.parse(page.body).at("next").opt_text() else ""
-      }
-    }
-
-    expect after == ""
+    pages = scenes.pages_at(ann, "/totals?by=category,objective,month", limit: 1)
+    expect pages.size == names.size * names.size
+    expect pages.flat_map(items_in)
+      == names.flat_map(category => names.map(objective => "{objective} {category} 2027-02 100 1"))
   })
 }
 
