@@ -6,8 +6,8 @@ import server/test_db
 import ./database
 import ./main
 import ./scenes {
-  admin, budget, insert_events, items_in, new_view, rename, rows_in, search_path, spend, summary,
-  totals_in, named, new_lead, new_member, new_objective, new_team, with_server,
+  Review, admin, budget, insert_events, items_in, new_view, rename, rows_in, search_path, spend,
+  summary, totals_in, named, new_lead, new_member, new_objective, new_team, with_server,
 }
 
 with scenarios
@@ -34,27 +34,16 @@ test "an objective's name is only taken within its team" {
 
 // ## Renaming
 
-// Ann and Cy are in one team, and the ids are its objectives'. Bo is in another.
-data Slip {
-  ann: TestClient,
-  cy: TestClient,
-  bo: TestClient,
-  lanch: Text,
-  hiring: Text,
-  merger: Text,
-}
-
-fn spend_on_lanch() -> Slip {
-  team = new_team("Growth")
-  (ann, cy, bo) = (new_member(team, "ann").client, new_member(team, "cy").client, new_lead("bo"))
-  [lanch, hiring, merger] = ["Lanch", "Hiring", "Merger"].map(name => new_objective(ann, name))
-    else panic("there are three")
-  _ = budget(ann, lanch, "2027-01", 8000)
-  _ = spend(ann, 10001, [lanch, hiring], "travel", "2027-01-05")
-  _ = spend(ann, 4000, [lanch], "ads", "2027-01-31")
+// Ann has misspelled Launch as Lanch. Bo has an objective with each spelling.
+fn spend_on_lanch() -> Review {
+  review = Review("Lanch")
+  Review { ann, bo, launch, hiring, merger, .. } = review
+  _ = budget(ann, launch, "2027-01", 8000)
+  _ = spend(ann, 10001, [launch, hiring], "travel", "2027-01-05")
+  _ = spend(ann, 4000, [launch], "ads", "2027-01-31")
   _ = spend(ann, 900, [merger], "travel", "2027-02-01")
   for name in ["Lanch", "Launch"] { _ = new_objective(bo, name) }
-  Slip { ann, cy, bo, lanch, hiring, merger }
+  review
 }
 
 fn names_of(lead: TestClient) -> List<Text> {
@@ -68,10 +57,10 @@ fn is_taken(reply: Reply) -> Bool {
 
 test "a renamed objective keeps its id and its shares, and searches go by its new name" {
   with_server(() => {
-    Slip { ann, cy, bo, lanch, .. } = spend_on_lanch()
-    renamed = rename(cy, lanch, "Launch")
+    Review { ann, cy, bo, launch, .. } = spend_on_lanch()
+    renamed = rename(cy, launch, "Launch")
     expect renamed.status() == 200
-    expect renamed.body == json.object().put("id", lanch).put("name", "Launch").finish()
+    expect renamed.body == json.object().put("id", launch).put("name", "Launch").finish()
     expect names_of(ann) == ["Hiring", "Launch", "Merger"] and names_of(bo) == ["Lanch", "Launch"]
 
     event = ann.get("/events/{ann.get(search_path("number = 1")).text_at("items.0.id")}")
@@ -84,10 +73,10 @@ test "a renamed objective keeps its id and its shares, and searches go by its ne
 
 test "spreadsheets, totals and budgets show the new name, in its new place" {
   with_server(() => {
-    Slip { ann, cy, lanch, .. } = spend_on_lanch()
-    _ = rename(cy, lanch, "Launch")
+    Review { ann, cy, launch, .. } = spend_on_lanch()
+    _ = rename(cy, launch, "Launch")
     view = new_view(ann, "Travel", `category = "travel"`).text_at("id")
-    _ = rename(ann, lanch, "Big launch")
+    _ = rename(ann, launch, "Big launch")
     expect rows_in(ann.get("/views/{view}/events.csv"))[1..] == [
       "3,2027-02-01,travel,Merger,900",
       "1,2027-01-05,travel,Big launch,5001",
@@ -112,8 +101,8 @@ fn stored() -> List<List<Text?>> {
 
 test "another objective's name is taken, its own changes nothing, and another case is a rename" {
   with_server(() => {
-    Slip { ann, lanch, hiring, .. } = spend_on_lanch()
-    _ = rename(ann, lanch, "Big launch")
+    Review { ann, launch, hiring, .. } = spend_on_lanch()
+    _ = rename(ann, launch, "Big launch")
     before = stored()
     expect is_taken(rename(ann, hiring, "Merger"))
     same = rename(ann, hiring, "Hiring")
@@ -129,10 +118,10 @@ test "another objective's name is taken, its own changes nothing, and another ca
 
 test "an old name is free at once, and brings no spending or budgets with it" {
   with_server(() => {
-    Slip { ann, lanch, hiring, .. } = spend_on_lanch()
-    for name in ["Launch", "Big launch"] { _ = rename(ann, lanch, name) }
+    Review { ann, launch, hiring, .. } = spend_on_lanch()
+    for name in ["Launch", "Big launch"] { _ = rename(ann, launch, name) }
     added = ann.post("/objectives", named("Launch"))
-    expect added.status() == 201 and added.text_at("id") != lanch
+    expect added.status() == 201 and added.text_at("id") != launch
     expect items_in(ann.get("/objectives/{added.text_at("id")}/budgets")).is_empty()
     expect summary(ann.get(search_path(`objective.name = "Launch"`))) == ([], 0)
 
@@ -144,7 +133,7 @@ test "an old name is free at once, and brings no spending or budgets with it" {
 
 test "a rename that isn't valid, or isn't the team's own, is refused and changes nothing" {
   with_server(() => {
-    Slip { ann, bo, hiring, merger, .. } = spend_on_lanch()
+    Review { ann, bo, hiring, merger, .. } = spend_on_lanch()
     _ = rename(ann, hiring, "HIRING")
     (path, before) = ("/objectives/{merger}", stored())
     for name in ["", " Deal", "a".repeat(101), "a\0b"] {
@@ -172,7 +161,7 @@ test "a rename that isn't valid, or isn't the team's own, is refused and changes
 
 test "a retried rename gets its first reply, and doesn't undo a later one" {
   with_server(() => {
-    Slip { ann, cy, merger, .. } = spend_on_lanch()
+    Review { ann, cy, merger, .. } = spend_on_lanch()
     keyed = ann.with_header("idempotency-key", "k1")
     first = rename(keyed, merger, "Deal")
     _ = rename(cy, merger, "Takeover")
@@ -183,34 +172,37 @@ test "a retried rename gets its first reply, and doesn't undo a later one" {
   })
 }
 
-test "of the renames and new objectives that want a name at once, just one gets it" {
+test "of the renames and new objectives that want a name or alike ones at once, just one succeeds" {
   adders = each(0, 2)
+  unseen: Str = each("", "\u{200b}")
+  names = List.filled_by(3 + adders, at => "Deal{unseen.repeat(at)}")
   with_server(() => {
-    Slip { ann, cy, lanch, hiring, merger, .. } = spend_on_lanch()
-    replies = tasks.map_index(3 + adders, at => {
+    Review { ann, cy, launch, hiring, merger, .. } = spend_on_lanch()
+    replies = tasks.map_index(names.size, at => {
       lead = if at % 2 == 0 { ann } else { cy }
-      if at < adders { return lead.post("/objectives", named("Deal")) }
-      rename(lead, [lanch, hiring, merger][at - adders], "Deal")
+      if at < adders { return lead.post("/objectives", named(names[at])) }
+      rename(lead, [launch, hiring, merger][at - adders], names[at])
     })
 
     expect replies.count(reply => reply.status() is 200 | 201) == 1
     expect replies.count(is_taken) == replies.size - 1
-    expect names_of(ann).count(name => name == "Deal") == 1
+    deals = names_of(ann).filter(name => name.starts_with("Deal"))
+    expect deals.size == 1 and names.has(deals[0])
   })
 }
 
 test "a view that's saved while others rename goes on matching what it first did" {
   with_server(() => {
-    Slip { ann, cy, lanch, .. } = spend_on_lanch()
+    Review { ann, cy, launch, .. } = spend_on_lanch()
     seen = tasks.map_index(8, at => {
-      expect rename(cy, lanch, if at % 2 == 0 { "Launch" } else { "Lanch" }).status() == 200
+      expect rename(cy, launch, if at % 2 == 0 { "Launch" } else { "Lanch" }).status() == 200
       view = new_view(ann, "View {at}", `objective.name = "Lanch"`)
       path = "/views/{view.text_at("id")}/events"
       (path, summary(ann.get(path)))
     })
 
     for name in ["Lanch", "Launch"] {
-      _ = rename(cy, lanch, name)
+      _ = rename(cy, launch, name)
       for (path, first) in seen { expect summary(ann.get(path)) == first }
     }
   })
@@ -349,20 +341,5 @@ test "however a name is spelled, it's refused just if it's invisible or like ano
 
       expect names_of(ann) == goals.map(goal => copy goal.name).sorted()
     }
-  })
-}
-
-test "of the requests that want alike names at once, just one gets its name" {
-  adders = each(0, 2)
-  with_server(() => {
-    Slip { ann, cy, lanch, hiring, merger, .. } = spend_on_lanch()
-    replies = tasks.map_index(3 + adders, at => {
-      (lead, name) = (if at % 2 == 0 { ann } else { cy }, "Deal{"\u{200b}".repeat(at)}")
-      if at < adders { return lead.post("/objectives", named(name)) }
-      rename(lead, [lanch, hiring, merger][at - adders], name)
-    })
-
-    expect replies.count(is_taken) == replies.size - 1
-    expect names_of(ann).count(name => name.starts_with("Deal")) == 1
   })
 }

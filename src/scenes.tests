@@ -110,12 +110,19 @@ pub data Review {
   merger: Text,
 }
 
-// Ann records five events over three months, and Bo records one for a Launch of his own.
-pub fn spend_for_review() -> Review {
+// Nobody has spent anything yet.
+pub fn Review.new(launch_name: Str) -> Review {
   team = new_team("Growth")
   (ann, cy, bo) = (new_member(team, "ann").client, new_member(team, "cy").client, new_lead("bo"))
-  [launch, hiring, merger] = ["Launch", "Hiring", "Merger"].map(name => new_objective(ann, name))
-    else panic("there are three")
+  launch = new_objective(ann, launch_name)
+  (hiring, merger) = (new_objective(ann, "Hiring"), new_objective(ann, "Merger"))
+  Review { ann, cy, bo, launch, hiring, merger }
+}
+
+// Ann records five events over three months, and Bo records one for a Launch of his own.
+pub fn spend_for_review() -> Review {
+  review = Review("Launch")
+  Review { ann, bo, launch, hiring, .. } = review
   unequal = [Part { objective_id: hiring, weight: 2 }, Part { objective_id: launch, weight: 1 }]
   _ = spend(ann, 10001, [launch, hiring], "travel", "2027-01-05")
   _ = spend(ann, 4000, [launch], "ads", "2027-01-31")
@@ -123,7 +130,7 @@ pub fn spend_for_review() -> Review {
   _ = spend(ann, -4000, [launch], "ads", "2027-01-31")
   _ = spend(ann, 2500, [hiring], "software", "2026-12-31")
   _ = spend(bo, 7777, [new_objective(bo, "Launch")], "travel", "2027-01-05")
-  Review { ann, cy, bo, launch, hiring, merger }
+  review
 }
 
 // A statement that records `count` events for the only objective with this name, much faster than
