@@ -3,8 +3,6 @@ import random
 import tasks
 import server/scenarios { Reply, TestClient }
 import server/test_db
-import ./database
-import ./main
 import ./scenes {
   Review, admin, budget, insert_events, items_in, new_view, rename, rows_in, search_path, spend,
   summary, totals_in, named, new_lead, new_member, new_objective, new_team, with_server,
@@ -251,7 +249,7 @@ test "a category, a view or a team may have a name that's invisible, or looks li
   })
 }
 
-test "objectives that were invisible or alike before the upgrade go on working" {
+test "objectives that got invisible or alike names while those were allowed go on working" {
   old_rows: List<Sql> = [
     "insert into team (name) values ('Growth')",
     "insert into member (team_id, name) select id, 'Ann' from team",
@@ -264,7 +262,7 @@ test "objectives that were invisible or alike before the upgrade go on working" 
     insert_events("\u{200b}", cents: 3),
   ]
 
-  test_db.run(main.main, database.Migrations.steps[..29], inserts: old_rows, () => {
+  scenes.upgrading_from(:allowed_alike_names, old_rows, () => {
     ann = scenes.stored_lead()
     totals = ann.get("/totals")
     expect items_in(totals) == ["Cafe\u{301} 20 1", "Caf\u{e9} 100 1", "\u{200b} 3 1"]

@@ -19,6 +19,20 @@ pub fn test_keys() -> FakeKeys {
 
 pub fn with_server(scene: fn()) { test_db.run(main.main, database.Migrations.steps, scene) }
 
+// The builds that a scene can upgrade from, and how many of the migrations each had.
+pub table OldBuild         | migrations: Int {
+  allowed_late_shares      | 13  // The next is event_stays.
+  never_analyzed           | 20  // The next is add_analyzed_events.
+  had_no_renames           | 24  // The next is record_namings.
+  allowed_alike_names      | 29  // The next is index_renames.
+  let_renames_change_views | 29
+}
+
+// Starts the server on a database that the old build left, after these statements.
+pub fn upgrading_from(build: OldBuild, stored: [Sql], scene: fn()) {
+  test_db.run(main.main, database.Migrations.steps[..build.migrations], inserts: stored, scene)
+}
+
 pub fn with_token(name: Str, token: Str) -> TestClient {
   as_user(name).with_header("authorization", "Bearer {token}")
 }

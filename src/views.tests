@@ -1,13 +1,12 @@
+// src/database.tests has the database's rules that keep a view's events from changing.
 import keys
 import tasks
 import server/scenarios { Reply, TestClient, kill, start }
 import server/test_db
-import ./database
-import ./main
 import ./scenes {
-  admin, insert_events, items_in, search_path, breaks_constraint, breaks_rule, new_lead, new_member,
-  new_objective, new_team, new_view, numbers_at, send_sql, spend, spend_on_launch_and_hiring,
-  spend_on_three, summary, with_server,
+  admin, insert_events, items_in, new_lead, new_member, new_objective, new_team, new_view,
+  numbers_at, search_path, send_sql, spend, spend_on_launch_and_hiring, spend_on_three, summary,
+  upgrading_from, with_server,
 }
 
 with scenarios
@@ -155,148 +154,6 @@ test "a member's views go when they're removed, and the events that they recorde
   })
 }
 
-const changes_to_names: List<Sql> = [
-  "insert into objective_name select team_id, id, 'Lanch', 0, 0 from objective",
-  "update objective_name set name = 'Lanch'",
-  "delete from objective_name",
-]
-
-test "the database refuses to change what a filter reads" {
-  with_server(() => {
-    ann = new_lead("ann")
-    _ = spend(ann, 1, ["Launch", "Hiring"].map(name => new_objective(ann, name)))
-    expect breaks_rule("event_never_changes", "update event set category = 'ads'")
-    expect breaks_rule("share_never_changes", "update share set position = 1 - position")
-    expect breaks_rule("share_stays", "delete from share where cents = 0")
-
-    // A foreign key isn't enough, since the same statement can put another row in the old place.
-    launch = ann.get("/objectives").text_at("items.1.id")
-    expect breaks_rule(
-      "only_objective_name_changes",
-      """
-        with moved as (update objective set id = gen_random_uuid() where name = 'Launch' returning *)
-        insert into objective select {launch}::text::uuid, team_id, 'Merger' from moved
-        """,
-    )
-
-    for statement in changes_to_names {
-      expect breaks_constraint("name_comes_from_its_objective", statement)
-    }
-  })
-}
-
-test "the database refuses a new share of an old event, even if the shares would still add up" {
-  with_server(() => {
-    ann = new_lead("ann")
-    ids = ["Launch", "Hiring", "Support"].map(name => new_objective(ann, name))
-    _ = spend(ann, 100, ids[..1])
-    view = new_view(ann, "Hiring", "objective.name = 'Hiring'").text_at("id")
-    for cents in [0, 1] {
-      expect breaks_constraint(
-        "share_comes_with_its_event",
-        """
-          insert into share select event.team_id, event.id, 1, objective.id, {cents}
-          from event, objective where objective.name = 'Hiring'
-          """,
-      )
-    }
-
-    expect breaks_constraint(
-      "share_comes_with_its_event",
-      """
-        insert into share select event.team_id, event.id, position, objective.id, cents
-        from event, objective
-        join (values ('Hiring', 1, 5), ('Support', 2, -5)) added (name, position, cents) using (name)
-        """,
-    )
-    expect numbers_at(ann, "/views/{view}/events") == []
-  })
-}
-
-test "the database refuses to replace an event or an objective with another that has its id" {
-  with_server(() => {
-    ann = new_lead("ann")
-    _ = spend(ann, 100, [new_objective(ann, "Launch")])
-    expect breaks_rule(
-      "event_stays",
-      """
-        with gone as (delete from event returning *)
-        insert into event (id, team_id, number, date, category, amount_cents)
-        select id, team_id, number, date, 'ads', amount_cents from gone
-        """,
-    )
-    expect breaks_rule(
-      "objective_stays",
-      """
-        with gone as (delete from objective returning *)
-        insert into objective select id, team_id, 'Hiring' from gone
-        """,
-    )
-  })
-}
-
-test "an event that was stored before that rule can't gain a share either" {
-  first_release = database.Migrations.steps[..13]
-  stored: List<Sql> = [
-    "insert into team (name) values ('Growth')",
-    "insert into objective (team_id, name) select id, 'Launch' from team",
-    insert_events("Launch"),
-    "insert into objective (team_id, name) select id, 'Hiring' from team",
-  ]
-
-  test_db.run(main.main, first_release, inserts: stored, () => {
-    expect breaks_constraint(
-      "share_comes_with_its_event",
-      """
-        insert into share select event.team_id, event.id, 1, objective.id, 0
-        from event, objective where objective.name = 'Hiring'
-        """,
-    )
-
-    ann = new_member(admin().get("/teams").text_at("items.0.id"), "ann").client
-    expect spend(ann, 100, [new_objective(ann, "Support")]).int_at("number") == 2
-    expect numbers_at(ann, "/events") == [2, 1]
-  })
-}
-
-test "the database refuses an event that a view already covers, or a gap where one could go" {
-  with_server(() => {
-    ann = new_lead("ann")
-    _ = spend(ann, 100, [new_objective(ann, "Launch")])
-    view = new_view(ann, "All", "").text_at("id")
-    for number in [-1, 0, 3] {
-      expect breaks_rule("event_follows_the_last", insert_events("Launch", first_number: number))
-    }
-
-    expect not breaks_rule("event_follows_the_last", insert_events("Launch", first_number: 2))
-    expect numbers_at(ann, "/views/{view}/events") == [1]
-  })
-}
-
-test "the database refuses to change a view, or to save one that covers events yet to come" {
-  with_server(() => {
-    ann = new_lead("ann")
-    _ = new_view(ann, "Before anything", "")
-    _ = spend(ann, 100, [new_objective(ann, "Launch")])
-    expect breaks_rule("view_never_changes", "update saved_view set last_event_number = 1")
-    expect breaks_rule("view_never_changes", "update saved_view set filter = 'false'")
-    expect breaks_rule(
-      "view_is_not_replaced",
-      """
-        with gone as (delete from saved_view returning *)
-        insert into saved_view select id, team_id, member_id, name, filter, sort, 1 from gone
-        """,
-    )
-    expect breaks_rule(
-      "view_covers_only_the_past",
-      """
-        insert into saved_view (team_id, member_id, name, filter, sort, last_event_number)
-        select team_id, id, 'Ahead', '', '', 2 from member
-        """,
-    )
-  })
-}
-
 // ## Renamed objectives
 
 fn rename_by_sql(old_name: Str, name: Str) {
@@ -385,7 +242,7 @@ test "with new events, a view follows a renamed objective, and knows a later one
   })
 }
 
-test "a view that was saved before the upgrade keeps its events after a rename" {
+test "a view that was saved before objectives could be renamed keeps its events after a rename" {
   stored: List<Sql> = [
     "insert into team (name) values ('Growth')",
     "insert into member (team_id, name) select id, 'Ann' from team",
@@ -397,7 +254,7 @@ test "a view that was saved before the upgrade keeps its events after a rename" 
       """,
   ]
 
-  test_db.run(main.main, database.Migrations.steps[..24], inserts: stored, () => {
+  upgrading_from(:had_no_renames, stored, () => {
     ann = scenes.stored_lead()
     rename_by_sql("Lanch", "Launch")
     expect numbers_at(ann, "/views/{ann.get("/views").text_at("items.0.id")}/events") == [1]
@@ -436,7 +293,7 @@ test "a view keeps the spending of an objective that's added after it, and then 
   })
 }
 
-test "a view that lost such spending before the upgrade has it again" {
+test "a view has a later objective's spending again, if an old build lost it in a rename" {
   stored: List<Sql> = [
     "insert into team (name) values ('Growth')",
     "insert into member (team_id, name) select id, 'Ann' from team",
@@ -452,7 +309,7 @@ test "a view that lost such spending before the upgrade has it again" {
     "update objective set name = 'Promo'",
   ]
 
-  test_db.run(main.main, database.Migrations.steps[..29], inserts: stored, () => {
+  upgrading_from(:let_renames_change_views, stored, () => {
     check_views_of_ads(scenes.stored_lead())
   })
 }
