@@ -4,12 +4,7 @@ there. It tries teams of several sizes, with several kinds of neighbors, and nev
 database for the team that's asking. As on a real server, connections outlive their old plans."""
 import statistics
 
-from service import Team, add_small_teams, analyze, call, running, search_path, send, timed, within
-
-
-def any_of(count):
-    return " or ".join(f'objective.name = "Goal {n}"' for n in range(count))
-
+from service import Team, add_small_teams, analyze, any_of, call, running, search_path, send, timed, within
 
 SEARCHES = [
     ("", ""),

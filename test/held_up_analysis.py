@@ -1,11 +1,9 @@
 #!/usr/bin/env python3
 """Checks that a team can go on recording when the tables can't be analyzed for it, and that they
 are later. Postgres's own timeouts don't follow a scene's clock, so this needs the built server."""
-import os
 import subprocess
-import urllib.error
 
-from service import Team, psql, running
+from service import DATABASE_URL, Refusal, Team, psql, running
 
 
 def analyzed_events(team):
@@ -14,7 +12,7 @@ def analyzed_events(team):
 
 def check_locked(team):
     """The lock is the one that a long vacuum holds."""
-    command = ["psql", "-qAt", os.environ["DATABASE_URL"]]
+    command = ["psql", "-qAt", DATABASE_URL]
     with subprocess.Popen(command, stdin=subprocess.PIPE, stdout=subprocess.PIPE, text=True) as vacuum:
         vacuum.stdin.write("begin; lock share in share update exclusive mode; select 'locked';\n")
         vacuum.stdin.flush()
@@ -31,8 +29,8 @@ def check_cut_off(team):
     try:
         team.record_up_to(9000)
         raise SystemExit("the analysis wasn't cut off")
-    except urllib.error.HTTPError as refusal:
-        assert refusal.code == 503
+    except Refusal as refusal:
+        assert refusal.status == 503
     team.record_up_to(9000)
     psql("drop statistics cut_off")
 

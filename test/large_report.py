@@ -1,23 +1,12 @@
 #!/usr/bin/env python3
 """Totals a new team's largest events into 100,000 lines with the longest names, and compares
 budgets for thousands of objectives and for every month. A scene has no limit on CPU time."""
-import csv
-import io
+from service import MAX_CENTS, MAX_SHARES, Team, call, longest_name, psql, rows, running, send, within
 
-from service import Team, call, psql, running, send, within
-
-MAX_CENTS, MAX_SHARES, MONTHS = 10**12, 50, 9999 * 12
+MONTHS = 9999 * 12
 EVENTS = 2000  # With twice as many, the sort is over the test database's 256 MB of temporary files.
 OBJECTIVES = 5000
 ALL_MONTHS = "from=0001-01&to=9999-12"
-
-
-def longest_name(number):
-    return f"{number:04}".rjust(100, "💶")
-
-
-def rows(sheet):
-    return list(csv.reader(io.StringIO(sheet.decode("utf-8-sig"))))[1:]
 
 
 def load(team):
@@ -44,7 +33,7 @@ def check_totals(team):
     by = "by=category,objective,month"
     view = team.save_view("").removesuffix("/events")
     assert rows(send(team.token, f"{view}/totals.csv?{by}")) == [
-        [longest_name(event), longest_name(objective), "9999-12-01", str(share), "1"]
+        [longest_name(event, digits=4), longest_name(objective, digits=4), "9999-12-01", str(share), "1"]
         for event in range(1, EVENTS + 1)
         for objective in range(1, MAX_SHARES + 1)
     ]
@@ -52,7 +41,7 @@ def check_totals(team):
     # A page's `next` holds the longest keys.
     first = call(team.token, f"/totals?{by}")
     second = call(team.token, f"/totals?{by}&after={first['next']}")
-    assert second["items"][0]["category"] == longest_name(1 + 200 // MAX_SHARES)
+    assert second["items"][0]["category"] == longest_name(1 + 200 // MAX_SHARES, digits=4)
     assert (second["total_cents"], second["all_pages_cents"]) == (200 * share, EVENTS * MAX_CENTS)
 
 
@@ -63,7 +52,7 @@ def check_budgets(team):
     assert lines["Goal 0"] == [str(MONTHS), "0", str(MONTHS)]
     for n in range(1, OBJECTIVES + 1):
         spent = EVENTS * MAX_CENTS // MAX_SHARES if n <= MAX_SHARES else 0
-        assert lines[longest_name(n)] == [str(MAX_CENTS), str(spent), str(MAX_CENTS - spent)]
+        assert lines[longest_name(n, digits=4)] == [str(MAX_CENTS), str(spent), str(MAX_CENTS - spent)]
 
     page = within(5, "a page of budgets", lambda: call(team.token, f"/budgets?{ALL_MONTHS}"))
     assert len(page["items"]) == 200 and page["all_pages_cents"] == EVENTS * MAX_CENTS

@@ -2,17 +2,14 @@
 """Checks that the server works through a connection pooler, which won't take its JIT setting. The
 pooler is a stand-in, with the two habits of PgBouncer's that show as a connection opens."""
 import contextlib
-import json
-import os
-import secrets
 import socket
-import subprocess
+import tempfile
 import threading
 import urllib.parse
-import urllib.request
 
-ADMIN_TOKEN = secrets.token_hex(16)
-DATABASE = urllib.parse.urlsplit(os.environ["DATABASE_URL"])
+from service import DATABASE_URL, Team, call, running
+
+DATABASE = urllib.parse.urlsplit(DATABASE_URL)
 BACKEND_KEY = b"K\0\0\0\x0c"  # begins the message that has the session's process id
 REFUSAL = b"SFATAL\0C08P01\0Munsupported startup parameter in options: jit\0\0"
 
@@ -55,39 +52,19 @@ def start_pooler(refuses_settings):
     return DATABASE._replace(netloc=f"{user}@127.0.0.1:{listener.getsockname()[1]}").geturl()
 
 
-def call(token, path, body=None):
-    request = urllib.request.Request(
-        f"http://127.0.0.1:{os.environ['PORT']}{path}",
-        data=None if body is None else json.dumps(body).encode(),
-        headers={"Authorization": f"Bearer {token}", "Content-Type": "application/json"},
-    )
-    with urllib.request.urlopen(request, timeout=60) as reply:
-        return json.load(reply)
-
-
 def check(database_url, warns):
-    settings = {"ADMIN_TOKEN": ADMIN_TOKEN, "DATABASE_URL": database_url}
-    server = subprocess.Popen(
-        [os.environ["PROGRAM"]], env={**os.environ, **settings}, stderr=subprocess.PIPE, text=True
-    )
-    try:
-        log = ""
-        while "listening on" not in log:
-            line = server.stderr.readline()
-            assert line, f"the server didn't start:\n{log}"
-            log += line
-        assert ("couldn't turn off the JIT" in log) == warns, log
-
-        team = call(ADMIN_TOKEN, "/teams", {"name": secrets.token_hex(8)})
-        member = call(ADMIN_TOKEN, f"/teams/{team['id']}/members", {"name": "Lead"})
-        token = call(ADMIN_TOKEN, f"/members/{member['id']}/token", {})["token"]
-        assert call(token, "/events") == {"items": [], "total_cents": 0}
-    finally:
-        server.terminate()
-        server.communicate()
+    with tempfile.TemporaryFile("w+") as log:
+        try:
+            with running([database_url], log=log):
+                assert call(Team().token, "/events") == {"items": [], "total_cents": 0}
+        finally:
+            log.seek(0)
+            logged = log.read()
+            print(logged)
+    assert "listening on" in logged and ("couldn't turn off the JIT" in logged) == warns
 
 
 check(start_pooler(refuses_settings=True), warns=True)
 check(start_pooler(refuses_settings=False), warns=True)
 check(start_pooler(refuses_settings=True) + "&pgbouncer=true", warns=True)
-check(DATABASE.geturl(), warns=False)
+check(DATABASE_URL, warns=False)

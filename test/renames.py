@@ -1,10 +1,9 @@
 #!/usr/bin/env python3
 """Checks that a team with thousands of objectives can rename them quickly and often, and that its
 saved views then give the same replies, and are still quick."""
-import urllib.error
 from concurrent.futures import ThreadPoolExecutor
 
-from service import GOALS, Team, psql, running, send, within
+from service import GOALS, Refusal, Team, longest_name, psql, running, send, within
 
 FILTERS = [
     'objective.name = "Goal 0"',
@@ -13,16 +12,12 @@ FILTERS = [
 ]
 
 
-def longest_name(number):
-    return str(number).rjust(100, "💶")
-
-
 def status_of_rename(team, goal, name):
     try:
         team.rename(goal, name)
         return 200
-    except urllib.error.HTTPError as refusal:
-        return refusal.code
+    except Refusal as refusal:
+        return refusal.status
 
 
 def check(events):

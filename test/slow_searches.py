@@ -1,18 +1,21 @@
 #!/usr/bin/env python3
 """Checks that one team's slow searches don't hold up another team. A scene's statements take no
 time, so this needs the built server."""
-import http.client
-import json
-import os
+import functools
 import secrets
 import select
-import subprocess
 import time
-import urllib.parse
 
-ADMIN_TOKEN = secrets.token_hex(16)
+import service
+from service import ADMIN_TOKEN, MAX_SHARES, Team, finish, longest_name, running, search_path, totals_path
+
 CONNECTIONS = 16  # to the database
 PROMPTLY = 15  # seconds, which is half of the time that a search may take
+
+# Each of this script's requests fails unless it's answered promptly.
+begin = functools.partial(service.begin, timeout=PROMPTLY)
+send = functools.partial(service.send, timeout=PROMPTLY)
+call = functools.partial(service.call, timeout=PROMPTLY)
 
 # As a pattern, this category matches each objective's name, but only after 50 false starts. The
 # filter tries that 400 times for each of an event's 50 objectives, and then rejects it. That takes
@@ -22,71 +25,32 @@ SLOW_FILTER = "objective.any(" + "name like ^category and " * 400 + "^category l
 SLOW_EVENTS = 100
 
 
-def begin(token, path, body=None):
-    connection = http.client.HTTPConnection("127.0.0.1", int(os.environ["PORT"]), timeout=PROMPTLY)
-    connection.request(
-        "GET" if body is None else "POST",
-        path,
-        None if body is None else json.dumps(body),
-        {"Authorization": f"Bearer {token}", "Content-Type": "application/json"},
-    )
-    return connection
-
-
-def finish(connection):
-    reply = connection.getresponse()
-    assert reply.status in (200, 201), reply.status
-    return reply.read()
-
-
-def call(*args):
-    return json.loads(finish(begin(*args)))
-
-
-def wait_until_up():
-    for _ in range(300):
-        try:
-            return finish(begin(ADMIN_TOKEN, "/healthz"))
-        except OSError:
-            time.sleep(0.1)
-    raise SystemExit("the server didn't start")
-
-
-def new_member(team):
-    member = call(ADMIN_TOKEN, f"/teams/{team}/members", {"name": "Lead"})
-    return call(ADMIN_TOKEN, f"/members/{member['id']}/token", {})["token"]
-
-
-def new_team(name, events):
-    """Returns the id of a team whose events are each 100 cents, split 50 ways."""
-    team = call(ADMIN_TOKEN, "/teams", {"name": name})["id"]
-    lead = new_member(team)
-    names = [f"{n:02}".rjust(100, "💶") for n in range(50)]
-    ids = [call(lead, "/objectives", {"name": name})["id"] for name in names]
-    shares = [{"objective_id": id} for id in ids]
+def team_with(events):
+    """Its events are each 100 cents, split 50 ways."""
+    team = Team([longest_name(n, digits=2) for n in range(MAX_SHARES)])
+    shares = [{"objective_id": id} for id in team.goals]
     event = {"amount_cents": 100, "category": CATEGORY, "date": "2027-01-01", "shares": shares}
     for _ in range(events):
-        call(lead, "/events", event)
+        call(team.token, "/events", event)
     return team
 
 
 def check():
-    team = new_team("Slow", SLOW_EVENTS)
-    slow_leads = [new_member(team) for _ in range(CONNECTIONS)]
+    team = team_with(SLOW_EVENTS)
+    slow_leads = [team.add_member() for _ in range(CONNECTIONS)]
     views = [call(lead, "/views", {"name": "Slow", "filter": SLOW_FILTER}) for lead in slow_leads]
-    search = "/events?" + urllib.parse.urlencode({"filter": SLOW_FILTER})
 
-    bo = new_member(new_team("Other", 1))
-    totals = [search.replace("/events", "/totals"), "/views/ID/totals.csv"]
-    for path in [search, "/views/ID/events", *totals, "/views/ID/events.csv"]:
+    bo = team_with(1).token
+    totals = [totals_path(SLOW_FILTER), "/views/ID/totals.csv"]
+    for path in [search_path(SLOW_FILTER), "/views/ID/events", *totals, "/views/ID/events.csv"]:
         slow = [begin(lead, path.replace("ID", view["id"])) for lead, view in zip(slow_leads, views)]
         time.sleep(2)
 
         assert call(bo, "/events")["total_cents"] == 100
         view = call(bo, "/views", {"name": secrets.token_hex(8)})
-        assert len(finish(begin(bo, f"/views/{view['id']}/events.csv")).splitlines()) == 51
+        assert len(send(bo, f"/views/{view['id']}/events.csv").splitlines()) == 51
         for report in ["/totals.csv", "/budgets.csv?from=2027-01"] * 4:  # to reach each core
-            assert len(finish(begin(bo, report)).splitlines()) == 51
+            assert len(send(bo, report).splitlines()) == 51
         assert len(call(ADMIN_TOKEN, "/teams")["items"]) == 2
 
         # The slow team can go on recording, and its downloads don't hold up its searches.
@@ -102,7 +66,7 @@ def check():
         for connection in slow:
             connection.close()
         assert call(slow_leads[0], "/events")["total_cents"] == 100 * SLOW_EVENTS
-        assert len(finish(begin(slow_leads[0], "/totals.csv")).splitlines()) == 51
+        assert len(send(slow_leads[0], "/totals.csv").splitlines()) == 51
 
     # A team that sends many ordinary requests at once has them all answered.
     paths = ["/events", f"/views/{view['id']}/events.csv"]
@@ -112,10 +76,5 @@ def check():
         finish(connection)
 
 
-server = subprocess.Popen([os.environ["PROGRAM"]], env={**os.environ, "ADMIN_TOKEN": ADMIN_TOKEN})
-try:
-    wait_until_up()
+with running(autovacuum=True):
     check()
-finally:
-    server.terminate()
-    server.wait()
