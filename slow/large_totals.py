@@ -18,11 +18,11 @@ from service import (
 
 
 def check_broad(team):
-    view = team.save_view('objective.name != "Goal 1"').replace("/events", "/totals")
+    view = team.save_view('objective.name != "Goal 1"')
     for path, all_pages, goal_1, goal_19 in [
         (totals_path(ANY_GOAL), 11519461800, (490593300, 31110), (703936200, 53333)),
         (totals_path(among_goals(12)), 9087353400, (490593300, 31110), (383948900, 35553)),
-        (view, 11327490000, (298621500, 24443), (703936200, 53333)),
+        (f"{view}/totals", 11327490000, (298621500, 24443), (703936200, 53333)),
     ]:
         page = within(3, path, lambda: call(team.token, path))
         lines = {line["objective"]["name"]: (line["cents"], line["events"]) for line in page["items"]}

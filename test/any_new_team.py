@@ -33,11 +33,11 @@ def check_searches(team):
         promptly(f"a later page of {what}", lambda: send(team.token, f"{search}&after={after}"))
 
         view = promptly(f"saving {what}", lambda: team.save_view(filter, sort))
-        for path in [view, f"{view}?include_new=true"]:
+        for path in [f"{view}/events", f"{view}/events?include_new=true"]:
             promptly(f"a view of {what}", lambda: send(team.token, path))
 
         limit = 0.5 + team.events / 10_000
-        promptly(f"downloading {what}", lambda: send(team.token, f"{view}.csv"), limit)
+        promptly(f"downloading {what}", lambda: send(team.token, f"{view}/events.csv"), limit)
 
 
 def check_single_events(team, older):

@@ -42,10 +42,10 @@ def check_each_filter(team):
 
     for filter, by in zip(FILTERS, GROUPINGS):
         filter = filter.replace("IDS", json.dumps(team.goals)[1:-1])
-        view = team.save_view(filter).replace("/events", "/totals")
+        view = team.save_view(filter)
         page, sheet = json.loads(get(totals_path(filter, by=by))), get(totals_path(filter, "/totals.csv", by=by))
-        assert json.loads(get(f"{view}?by={by}")) == page
-        assert get(f"{view}.csv?by={by}&include_new=true") == sheet
+        assert json.loads(get(f"{view}/totals?by={by}")) == page
+        assert get(f"{view}/totals.csv?by={by}&include_new=true") == sheet
 
         cents = [int(row["cents"]) for row in csv.DictReader(io.StringIO(sheet.decode()))]
         assert cents == [line["cents"] for line in page["items"]] and sum(cents) == page["all_pages_cents"]

@@ -31,7 +31,7 @@ def load(team):
 def check_totals(team):
     share = MAX_CENTS // MAX_SHARES
     by = "by=category,objective,month"
-    view = team.save_view("").removesuffix("/events")
+    view = team.save_view("")
     assert rows(send(team.token, f"{view}/totals.csv?{by}")) == [
         [longest_name(event, digits=4), longest_name(objective, digits=4), "9999-12-01", str(share), "1"]
         for event in range(1, EVENTS + 1)

@@ -50,11 +50,11 @@ def check():
     longest_filter += " " * (MAX_SAVED_FILTER - len(longest_filter.encode()))
     assert all_pages(token, "/events", filter=longest_filter, sort=sort) == recorded
 
-    view = call(token, "/views", {"name": longest_name(0), "filter": longest_filter, "sort": sort})
+    view = team.save_view(longest_filter, sort, name=longest_name(0))
     record(EVENTS)
-    assert all_pages(token, f"/views/{view['id']}/events") == recorded
+    assert all_pages(token, f"{view}/events") == recorded
 
-    assert rows(send(token, f"/views/{view['id']}/events.csv", port=PORT + 1)) == [
+    assert rows(send(token, f"{view}/events.csv", port=PORT + 1)) == [
         [str(e["number"]), e["date"], e["category"], share["objective"]["name"], str(share["cents"])]
         for e in recorded
         for share in e["shares"]

@@ -39,8 +39,8 @@ def check():
     assert page_at(first, search_path(f"not {GOAL_0}", limit=3)) == ([1998, 1997, 1996], 599100, True)
 
     view = within(PROMPTLY, "saving a view", lambda: first.save_view(GOAL_0))
-    assert page_at(first, view) == at_2000
-    lines = get(first, f"{view}.csv").decode().splitlines()[1:]
+    assert page_at(first, f"{view}/events") == at_2000
+    lines = get(first, f"{view}/events.csv").decode().splitlines()[1:]
     assert len(lines) == 400 and lines[0] == "2000,2027-01-05,travel,Goal 0,100000"
     assert sum(int(line.split(",")[-1]) for line in lines) == 20190000
 

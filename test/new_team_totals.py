@@ -25,7 +25,7 @@ def check_reports(team):
     ]
     for filter in FILTERS:
         chosen = urllib.parse.urlencode({"filter": filter})
-        view = team.save_view(filter, "objective.name").removesuffix("/events")
+        view = team.save_view(filter, "objective.name")
         paths += [
             f"/totals?{chosen}",
             f"/totals.csv?{chosen}&by=month,objective,category",

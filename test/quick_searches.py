@@ -43,7 +43,7 @@ def check_each_route(team):
         (none_of, "category,-amount_cents"),
         (f"date >= 2026-12-01 and ({pairs})", "-objective.id"),
     ]:
-        events = team.save_view(filter, sort)
+        events = f"{team.save_view(filter, sort)}/events"
         search = search_path(filter, sort)
         for path in [
             search,

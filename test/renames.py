@@ -28,7 +28,7 @@ def check(events):
     team.load_up_to(events)
 
     # These replies have no names, so a rename mustn't change them at all.
-    views = [team.save_view(filter).removesuffix("/events") for filter in FILTERS]
+    views = [team.save_view(filter) for filter in FILTERS]
     totals = {view: send(team.token, f"{view}/totals?by=category,month") for view in views}
 
     with ThreadPoolExecutor(8) as pool:

@@ -176,10 +176,10 @@ class Team:
     def rename(self, goal, name):
         return call(self.token, f"/objectives/{goal}", {"name": name}, "PATCH")
 
-    def save_view(self, filter, sort=""):
-        """Returns the path of its events."""
-        view = {"name": secrets.token_hex(8), "filter": filter, "sort": sort}
-        return f"/views/{call(self.token, '/views', view)['id']}/events"
+    def save_view(self, filter, sort="", name=None):
+        """Returns its path."""
+        view = {"name": name or secrets.token_hex(8), "filter": filter, "sort": sort}
+        return f"/views/{call(self.token, '/views', view)['id']}"
 
 
 def add_small_teams(count):
