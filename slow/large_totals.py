@@ -10,11 +10,11 @@ import time
 from concurrent.futures import ThreadPoolExecutor
 
 sys.path.append(str(pathlib.Path(__file__).resolve().parents[1] / "test"))
-from any_totals import ANY_GOAL, check_each_filter
 from service import (
     Team, add_small_teams, add_teams_with_objectives, among_goals, analyze, call, running, send, timed,
     totals_path, within,
 )
+from totals_under_each_filter import ANY_GOAL, check_each_filter
 
 
 def check_broad(team):

@@ -1,10 +1,14 @@
 #!/usr/bin/env python3
-"""Checks that each kind of search is quick by each route, from the moment that a team's events are
-there. It tries teams of several sizes, with several kinds of neighbors, and never analyzes the
-database for the team that's asking. As on a real server, connections outlive their old plans."""
+"""Checks that searches, totals and budgets are quick by each route, from the moment that a team's
+events are there. It tries teams of several sizes, with several kinds of neighbors, and never
+analyzes the database for the team that's asking. As on a real server, connections outlive their old
+plans."""
 import statistics
 
-from service import Team, add_small_teams, analyze, any_of, call, running, search_path, send, timed, within
+from service import (
+    Team, add_small_teams, analyze, any_of, call, psql, running, search_path, send, timed, totals_path,
+    within,
+)
 
 SEARCHES = [
     ("", ""),
@@ -17,6 +21,13 @@ SEARCHES = [
     (any_of(12), "objective.name"),
     ('objective.any(name = "Goal 3" and ^amount_cents > 30000)', "number"),
     ('objective.any(name < ^category and name = "Goal 3") or number = 3', "id"),
+]
+
+TOTALED_FILTERS = [
+    "",
+    'category = "ads" and date >= 2026-03-01 and date < 2026-04-01',
+    'objective.name = "Goal 0"',
+    'not (objective.name = "Goal 0" or objective.name = "Goal 1")',
 ]
 
 
@@ -40,6 +51,35 @@ def check_searches(team):
         promptly(f"downloading {what}", lambda: send(team.token, f"{view}/events.csv"), limit)
 
 
+def check_reports(team):
+    psql(f"""
+        insert into budget select team_id, id, '2026-0' || n, 5000 from objective, generate_series(1, 9) n
+        where team_id = '{team.id}' on conflict do nothing""")
+
+    paths = [
+        f"{route}?{months}"
+        for route in ["/budgets", "/budgets.csv"]
+        for months in ["from=2026-03", "from=0001-01&to=9999-12"]
+    ]
+    for filter in TOTALED_FILTERS:
+        view = team.save_view(filter, "objective.name")
+        paths += [
+            totals_path(filter),
+            totals_path(filter, "/totals.csv", by="month,objective,category"),
+            f"{view}/totals?by=category,month",
+            f"{view}/totals.csv",
+        ]
+
+    limit = 0.5 + team.events / 10_000
+    for path in paths:
+        within(limit, f"at {team.events} events, {path}", lambda: send(team.token, path))
+
+
+def check_team(team):
+    check_searches(team)
+    check_reports(team)
+
+
 def check_single_events(team, older):
     """Recording an event and reading one each take the team about as long as the older one."""
 
@@ -61,21 +101,22 @@ def check():
     # The first team of all, which begins to search while the tables are nearly empty.
     first = Team()
     for events in [5, 3000, 20_000]:
-        check_searches(first.load_up_to(events))
+        check_team(first.load_up_to(events))
 
     # Newcomers beside that one large team.
     analyze()
-    check_searches(Team().load_up_to(600))
+    check_team(Team().load_up_to(600))
     newcomer = Team().load_up_to(7900)
-    check_searches(newcomer)
+    check_team(newcomer)
     check_single_events(newcomer, first)
-    check_searches(Team().load_up_to(9000))
+    check_team(Team().load_up_to(9000))
 
     # Newcomers that are far larger than the average team.
     add_small_teams(400)
     analyze()
-    check_searches(Team().load_up_to(7999))
-    check_searches(Team().load_up_to(16_000))
+    check_team(Team().load_up_to(7999))
+    check_team(Team().load_up_to(9000))
+    check_team(Team().load_up_to(16_000))
 
 
 with running():

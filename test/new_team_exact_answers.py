@@ -1,5 +1,7 @@
 #!/usr/bin/env python3
-"""Checks that a team which joins ten older ones can search by objective straight away."""
+"""Checks that a team which joins ten older ones can search by objective straight away, and gets
+exactly the right events. It records them by requests, and the older teams have to stay as quick.
+new_teams_of_each_size.py times many more requests, but doesn't check their answers."""
 import json
 
 from service import Team, analyze, running, search_path, send, timed, within
