@@ -21,6 +21,7 @@ As the admin, add a team and its member Ann, and issue her token:
 ```sh
 admin="Authorization: Bearer $ADMIN_TOKEN"
 field() { python3 -c 'import json, sys; print(json.load(sys.stdin)[sys.argv[1]])' "$1"; }
+show() { python3 -m json.tool; }
 team=$(curl -s $api/teams -H "$admin" --json '{"name": "Growth"}' | field id)
 member=$(curl -s $api/teams/$team/members -H "$admin" --json '{"name": "Ann"}' | field id)
 ann="Authorization: Bearer $(curl -s -X POST $api/members/$member/token -H "$admin" | field token)"
@@ -33,9 +34,9 @@ launch=$(curl -s $api/objectives -H "$ann" --json '{"name": "Launch"}' | field i
 hiring=$(curl -s $api/objectives -H "$ann" --json '{"name": "Hiring"}' | field id)
 curl -s $api/events -H "$ann" -H "Idempotency-Key: invoice-7" --json '{
   "amount_cents": 10001, "category": "travel", "date": "2027-01-05",
-  "shares": [{"objective_id": "'$launch'"}, {"objective_id": "'$hiring'"}]}'
+  "shares": [{"objective_id": "'$launch'"}, {"objective_id": "'$hiring'"}]}' | show
 curl -s -G $api/events -H "$ann" -d sort=-amount_cents \
-  --data-urlencode 'filter=objective.name = "Launch" and date >= 2027-01-01'
+  --data-urlencode 'filter=objective.name = "Launch" and date >= 2027-01-01' | show
 ```
 
 She saves a view of the team's travel, and downloads it:
@@ -54,10 +55,10 @@ The spreadsheet has a line for each share. Launch was listed first, so it has th
 She gives Launch a budget of $80 for January, and records $40 of ads:
 
 ```sh
-curl -s -X PUT $api/objectives/$launch/budgets/2027-01 -H "$ann" --json '{"cents": 8000}'
+curl -s -X PUT $api/objectives/$launch/budgets/2027-01 -H "$ann" --json '{"cents": 8000}' | show
 curl -s $api/events -H "$ann" --json '{
   "amount_cents": 4000, "category": "ads", "date": "2027-01-31",
-  "shares": [{"objective_id": "'$launch'"}]}'
+  "shares": [{"objective_id": "'$launch'"}]}' | show
 ```
 
 For her review, she compares January's spending with its budgets:
@@ -186,7 +187,7 @@ That a saved view keeps its events **isn't proved**, apart from one step: the nu
 
 **Tested**
 
-Most tests run the real server against Postgres, on a simulated network. Many compare its replies to random requests with a plain model, in src/model.tests. The scripts in test/ run the built server, to check its speed and its largest inputs. This is how they check each of the rules in NOTES.md:
+Most tests run the real server against Postgres, on a simulated network. Many compare its replies to random requests with a plain model, in src/model.tests. Others have several members act at once, or check that thousands of generated requests get no 500. The scripts in test/ run the built server, to check its speed and its largest inputs. This is how they check each of the rules in NOTES.md:
 
 | Rule | How it's tested |
 |-|-|
